@@ -1,0 +1,42 @@
+// What a set of scans holds. Numbers are exact decimals, so that a reading that's right on the
+// limit or a difference that's right on the tolerance is judged as it was written.
+
+// A wavelength.
+pub type Nanometres = Decimal(3) where it > 0
+
+// A pathlength.
+pub type Micrometres = u32 where it > 0
+
+// An absorbance, at any pathlength.
+pub type Absorbance = Decimal(6)
+
+// An absorbance as it was measured. Noise can make one negative. The range is what still fits in an
+// Absorbance after scaling from 1 µm to 10 mm.
+pub type Reading = Absorbance where -900_000_000 <= it <= 900_000_000
+
+// The absorbance at which the instrument stops being linear. Only readings below it are used.
+pub type LinearLimit = Absorbance where it > 0
+
+// The readings that were taken at one pathlength.
+pub type Scan = Map<Nanometres, Reading>
+
+// The scans of one drop.
+pub type Scans = Map<Micrometres, Scan>
+
+// The 10 mm that readings are scaled to, in micrometres.
+pub const standard_pathlength = 10_000
+
+// Returns the wavelengths that every scan has, in ascending order.
+pub fn common_wavelengths(scans: Scans) -> List<Nanometres> {
+  require not scans.is_empty()
+
+  claim every wavelength: Nanometres { result.has(wavelength) == is_common(scans, wavelength) }
+  claim every i in 1..result.size { result[i - 1] < result[i] }
+
+  first = scans[scans.keys()[0]]
+  first.keys().filter(wavelength => scans.all((_, scan) => scan.has(wavelength))).sorted()
+}
+
+pub spec fn is_common(scans: Scans, wavelength: Nanometres) -> Bool {
+  every _, scan in scans { scan.has(wavelength) }
+}
