@@ -29,7 +29,8 @@ pub fn choose(scans: Scans, wavelength: Nanometres, limit: LinearLimit) -> Choic
   longest
 }
 
-fn scale(reading: Reading, pathlength: Micrometres) -> Absorbance {
+// Returns a reading on the 10 mm scale, to the nearest millionth.
+pub fn scale(reading: Reading, pathlength: Micrometres) -> Absorbance {
   claim is_scaled(result, reading, pathlength)
 
   (reading * standard_pathlength).div(pathlength, :half_even)

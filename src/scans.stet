@@ -17,6 +17,9 @@ pub type Reading = Absorbance where -900_000_000 <= it <= 900_000_000
 // The absorbance at which the instrument stops being linear. Only readings below it are used.
 pub type LinearLimit = Absorbance where it > 0
 
+// How far apart two readings may be on the 10 mm scale, and still agree.
+pub type Tolerance = Absorbance where it >= 0
+
 // The readings that were taken at one pathlength.
 pub type Scan = Map<Nanometres, Reading>
 

@@ -1,0 +1,97 @@
+// Decides whether two pathlengths agree well enough to be joined. Their overlap is the wavelengths
+// at which both have a reading under the limit.
+
+import ./choice { is_linear, scale }
+import ./scans {
+  Absorbance, LinearLimit, Micrometres, Nanometres, Reading, Scans, Tolerance, standard_pathlength,
+}
+
+// Why two pathlengths can't be joined.
+pub type Mismatch =
+  // There's no wavelength at which both are under the limit, so they can't be compared.
+  | no_overlap
+  // They're further apart than the tolerance. This is the lowest of the wavelengths where they
+  // differ most, and the two readings there on the 10 mm scale.
+  | disagreement(wavelength: Nanometres, before: Absorbance, after: Absorbance)
+
+// Compares the pathlengths on either side of a join. Returns none if they may be joined.
+pub fn find_mismatch(
+  scans: Scans,
+  before: Micrometres,
+  after: Micrometres,
+  limit: LinearLimit,
+  tolerance: Tolerance,
+) -> Mismatch? {
+  require scans.has(before), scans.has(after)
+
+  claim (result is none) == agree(scans, before, after, limit, tolerance)
+
+  before_scan = scans[before]
+  after_scan = scans[after]
+  var worst: Nanometres? = none, worst_gap: i128 = 0
+  for wavelength, first in before_scan {
+    invariant every done, reading in before_scan {
+      if not _rest.has(done) and reading < limit and is_linear(after_scan, done, limit) {
+        worst is not none and scaled_gap(reading, before, after_scan[done], after) <= worst_gap
+      }
+    }
+
+    invariant if worst is some(found) {
+      is_linear(before_scan, found, limit)
+        and is_linear(after_scan, found, limit)
+        and worst_gap == scaled_gap(before_scan[found], before, after_scan[found], after)
+    }
+
+    second = after_scan.get(wavelength) else continue
+    if first >= limit or second >= limit { continue }
+
+    gap = scaled_gap(first, before, second, after)
+    if worst is some(other) and (gap < worst_gap or (gap == worst_gap and other < wavelength)) {
+      continue
+    }
+
+    (worst, worst_gap) = (wavelength, gap)
+  }
+
+  at = worst else return :no_overlap
+  if worst_gap <= i128(tolerance.units) * i128(before) * i128(after) { return none }
+  :disagreement(
+    wavelength: at,
+    before: scale(before_scan[at], before),
+    after: scale(after_scan[at], after),
+  )
+}
+
+// Returns how far apart two readings are on the 10 mm scale, in millionths, times both pathlengths.
+// Nothing is divided, so rounding can't carry a join across the tolerance.
+fn scaled_gap(
+  a: Reading,
+  a_pathlength: Micrometres,
+  b: Reading,
+  b_pathlength: Micrometres,
+) -> i128 {
+  difference = i128(a.units) * i128(b_pathlength) - i128(b.units) * i128(a_pathlength)
+  max(difference, -difference) * standard_pathlength
+}
+
+// Whether two pathlengths overlap, and are within the tolerance all through their overlap.
+pub spec fn agree(
+  scans: Scans,
+  a: Micrometres,
+  b: Micrometres,
+  limit: LinearLimit,
+  tolerance: Tolerance,
+) -> Bool {
+  a_scan = scans.get(a) else return false
+  b_scan = scans.get(b) else return false
+  overlaps = any wavelength, reading in a_scan {
+    reading < limit and is_linear(b_scan, wavelength, limit)
+  }
+
+  overlaps and every wavelength, a_reading in a_scan {
+    if a_reading < limit and b_scan.get(wavelength) is some(b_reading) and b_reading < limit {
+      // This is |a_reading × 10 mm / a − b_reading × 10 mm / b| <= tolerance, times a × b.
+      (a_reading.units * 10_000 * b - b_reading.units * 10_000 * a).abs() <= tolerance.units * a * b
+    }
+  }
+}
