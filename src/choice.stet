@@ -1,7 +1,7 @@
 // Chooses a pathlength for each wavelength, and scales its reading to 10 mm.
 
 import ./scans {
-  Absorbance, LinearLimit, Micrometres, Nanometres, Reading, Scan, Scans, standard_pathlength,
+  Absorbance, LinearLimit, Micrometres, Reading, Scan, Scans, Wavelength, standard_pathlength,
 }
 
 // The reading that was chosen at one wavelength.
@@ -15,7 +15,7 @@ pub data Choice {
 }
 
 // Returns none if no reading at this wavelength is under the limit.
-pub fn choose(scans: Scans, wavelength: Nanometres, limit: LinearLimit) -> Choice? {
+pub fn choose(scans: Scans, wavelength: Wavelength, limit: LinearLimit) -> Choice? {
   claim is_right_choice(result, scans, wavelength, limit)
 
   var longest: Choice? = none
@@ -40,7 +40,7 @@ pub fn scale(reading: Reading, pathlength: Micrometres) -> Absorbance {
 pub spec fn is_right_choice(
   choice: Choice?,
   scans: Scans,
-  wavelength: Nanometres,
+  wavelength: Wavelength,
   limit: LinearLimit,
 ) -> Bool {
   if choice is some(chosen) {
@@ -56,7 +56,7 @@ pub spec fn is_right_choice(
   }
 }
 
-pub spec fn is_linear(scan: Scan, wavelength: Nanometres, limit: LinearLimit) -> Bool {
+pub spec fn is_linear(scan: Scan, wavelength: Wavelength, limit: LinearLimit) -> Bool {
   scan.get(wavelength) is some(reading) and reading < limit
 }
 

@@ -3,7 +3,7 @@
 
 import ./choice { is_linear, scale }
 import ./scans {
-  Absorbance, LinearLimit, Micrometres, Nanometres, Reading, Scans, Tolerance, standard_pathlength,
+  Absorbance, LinearLimit, Micrometres, Reading, Scans, Tolerance, Wavelength, standard_pathlength,
 }
 
 // Why two pathlengths can't be joined.
@@ -12,7 +12,7 @@ pub type Mismatch =
   | no_overlap
   // They're further apart than the tolerance. This is the lowest of the wavelengths where they
   // differ most, and the two readings there on the 10 mm scale.
-  | disagreement(wavelength: Nanometres, before: Absorbance, after: Absorbance)
+  | disagreement(wavelength: Wavelength, before: Absorbance, after: Absorbance)
 
 // Compares the pathlengths on either side of a join. Returns none if they may be joined.
 pub fn find_mismatch(
@@ -28,7 +28,7 @@ pub fn find_mismatch(
 
   before_scan = scans[before]
   after_scan = scans[after]
-  var worst: Nanometres? = none, worst_gap: i128 = 0
+  var worst: Wavelength? = none, worst_gap: i128 = 0
   for wavelength, first in before_scan {
     invariant every done, reading in before_scan {
       if not _rest.has(done) and reading < limit and is_linear(after_scan, done, limit) {

@@ -1,7 +1,7 @@
 // Compares scans at 1000 µm and 200 µm, with a limit of 1.5.
 fn compare(
-  long: [(Nanometres, Reading)],
-  short: [(Nanometres, Reading)],
+  long: [(Wavelength, Reading)],
+  short: [(Wavelength, Reading)],
   tolerance: Tolerance,
 ) -> Mismatch? {
   scans: Scans = Map.of_pairs([(1000, Map.of_pairs(long)), (200, Map.of_pairs(short))])
@@ -20,7 +20,7 @@ test "readings at or over the limit aren't compared" {
 }
 
 test "one bad wavelength is enough, and the lowest of the worst is reported" {
-  long: List<(Nanometres, Reading)> = [(280, 1), (260, 1), (270, 1), (250, 1), (240, 1)]
+  long: List<(Wavelength, Reading)> = [(280, 1), (260, 1), (270, 1), (250, 1), (240, 1)]
   expect compare(long, [(240, 0.2), (250, 0.21), (260, 0.18), (270, 0.22), (280, 0.22)], 0.1)
     == :disagreement(wavelength: 260, before: 10, after: 9)
 }

@@ -1,8 +1,9 @@
 // What a set of scans holds. Numbers are exact decimals, so that a reading that's right on the
 // limit or a difference that's right on the tolerance is judged as it was written.
 
-// A wavelength.
-pub type Nanometres = Decimal(3) where it > 0
+pub type Nanometres = Decimal(3)
+
+pub type Wavelength = Nanometres where it > 0
 
 // A pathlength.
 pub type Micrometres = u32 where it > 0
@@ -21,7 +22,7 @@ pub type LinearLimit = Absorbance where it > 0
 pub type Tolerance = Absorbance where it >= 0
 
 // The readings that were taken at one pathlength.
-pub type Scan = Map<Nanometres, Reading>
+pub type Scan = Map<Wavelength, Reading>
 
 // The scans of one drop.
 pub type Scans = Map<Micrometres, Scan>
@@ -30,16 +31,16 @@ pub type Scans = Map<Micrometres, Scan>
 pub const standard_pathlength = 10_000
 
 // Returns the wavelengths that every scan has, in ascending order.
-pub fn common_wavelengths(scans: Scans) -> List<Nanometres> {
+pub fn common_wavelengths(scans: Scans) -> List<Wavelength> {
   require not scans.is_empty()
 
-  claim every wavelength: Nanometres { result.has(wavelength) == is_common(scans, wavelength) }
+  claim every wavelength: Wavelength { result.has(wavelength) == is_common(scans, wavelength) }
   claim every i in 1..result.size { result[i - 1] < result[i] }
 
   first = scans[scans.keys()[0]]
   first.keys().filter(wavelength => scans.all((_, scan) => scan.has(wavelength))).sorted()
 }
 
-pub spec fn is_common(scans: Scans, wavelength: Nanometres) -> Bool {
+pub spec fn is_common(scans: Scans, wavelength: Wavelength) -> Bool {
   every _, scan in scans { scan.has(wavelength) }
 }

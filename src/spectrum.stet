@@ -3,7 +3,7 @@
 import ./choice { Choice, choose, is_right_choice }
 import ./overlap { Mismatch, agree, find_mismatch }
 import ./scans {
-  LinearLimit, Micrometres, Nanometres, Scans, Tolerance, common_wavelengths, is_common,
+  LinearLimit, Micrometres, Scans, Tolerance, Wavelength, common_wavelengths, is_common,
 }
 
 // A spectrum on the 10 mm scale.
@@ -17,7 +17,7 @@ pub data Spectrum {
 
 // One wavelength of a spectrum.
 pub data Point {
-  wavelength: Nanometres,
+  wavelength: Wavelength,
   // This is absent if no pathlength is under the limit here.
   choice: Choice?,
 }
@@ -26,14 +26,14 @@ pub data Point {
 pub data RejectedJoin { before: JoinSide, after: JoinSide, mismatch: Mismatch }
 
 // The nearest wavelength with a value on one side of a join, and the pathlength that it uses.
-pub data JoinSide { wavelength: Nanometres, pathlength: Micrometres }
+pub data JoinSide { wavelength: Wavelength, pathlength: Micrometres }
 
 pub fn normalize(scans: Scans, limit: LinearLimit, tolerance: Tolerance) -> Spectrum {
   require not scans.is_empty()
 
   spec points = all_points(result.segments)
 
-  claim every wavelength: Nanometres {
+  claim every wavelength: Wavelength {
     points.any(point => point.wavelength == wavelength) == is_common(scans, wavelength)
   }
 

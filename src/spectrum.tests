@@ -3,7 +3,7 @@ import ./scans { Reading, Scan }
 // Returns a scan with these readings at 1 nm, 2 nm and so on.
 fn scan(readings: [Reading]) -> Scan {
   var scan: Scan = Map()
-  for i, reading in readings { scan[Nanometres(i + 1)] = reading }
+  for i, reading in readings { scan[Wavelength(i + 1)] = reading }
   scan
 }
 

@@ -1,0 +1,51 @@
+const sample = "# BSA, drop 3\n\npathlength_um 200\n280\t0.5  # the peak\n260.5 -1.2e-3\nend\n"
+
+fn defect_in(text: Str) -> (Int, Defect)? {
+  _ = parse(text) catch e { return (e.line, e.defect) }
+  none
+}
+
+test "a scan has a pathlength and rows, in any order, with comments between" {
+  expect parse(sample)
+    == ScanFile { pathlength: 200, scan: Map.of_pairs([(260.5, -0.0012), (280, 0.5)]) }
+}
+
+test "a file from Windows reads the same" {
+  expect parse("\u{feff}" + sample.replace("\n", "\r\n")) == parse(sample)
+
+  micro_in_latin1: [u8; 1] = [0xb5]
+  expect parse(concat(["# 200 ", micro_in_latin1, "m\n", sample])) == parse(sample)
+}
+
+test "a file that's cut short anywhere is refused" {
+  expect parse(sample[..each(0..sample.size - 1)]) fails BadLine { .. }
+}
+
+test defect_in {
+  ""                                      => (1, :no_header)
+  "260 0.1\nend"                          => (1, :no_header)
+  "pathlength_mm 1\nend"                  => (1, :no_header)
+  "pathlength_um 0\nend"                  => (1, :bad_pathlength)
+  "pathlength_um -50\nend"                => (1, :bad_pathlength)
+  "pathlength_um 50.5\nend"               => (1, :bad_pathlength)
+  "pathlength_um 4294967296\nend"         => (1, :bad_pathlength)
+  "pathlength_um 4294967295\nend"         => none
+  "pathlength_um 1\n260\nend"             => (2, :bad_row)
+  "pathlength_um 1\n260 1 2\nend"         => (2, :bad_row)
+  "pathlength_um 1\npathlength_um 2\nend" => (2, :bad_wavelength)
+  "pathlength_um 1\n0 1\nend"             => (2, :bad_wavelength)
+  "pathlength_um 1\n260.0001 1\nend"      => (2, :bad_wavelength)
+  "pathlength_um 1\n260 NaN\nend"         => (2, :bad_absorbance)
+  "pathlength_um 1\n260 0,5\nend"         => (2, :bad_absorbance)
+  "pathlength_um 1\n260 0.1234567\nend"   => (2, :bad_absorbance)
+  "pathlength_um 1\n260 900000000.000001\nend" => (2, :bad_absorbance)
+  "pathlength_um 1\n260 1\n260.0 1\nend"  => (3, :repeated_wavelength)
+  "pathlength_um 1\n260 1\n"              => (3, :no_end)
+  "pathlength_um 1\nend\n# fine\n260 1"   => (4, :text_after_end)
+}
+
+test "any scan that's written out reads back the same" (file: ScanFile) {
+  var text = "pathlength_um {file.pathlength}\n"
+  for wavelength, reading in file.scan { text.add("{wavelength} {reading}\n") }
+  expect parse(text + "end") == file
+}
