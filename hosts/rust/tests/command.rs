@@ -1,0 +1,61 @@
+//! Runs the built tool on the samples.
+
+use std::process::Command;
+
+/// Returns the exit code, the output and the error output.
+fn run(args: &[&str]) -> (i32, String, String) {
+    let output = Command::new(env!("CARGO_BIN_EXE_normalize-scans"))
+        .current_dir(concat!(env!("CARGO_MANIFEST_DIR"), "/../../samples"))
+        .args(args)
+        .output()
+        .unwrap();
+    let text = |bytes| String::from_utf8(bytes).unwrap();
+    (output.status.code().unwrap(), text(output.stdout), text(output.stderr))
+}
+
+#[test]
+fn scans_that_agree_are_printed_as_one_segment() {
+    let csv = "segment,wavelength_nm,pathlength_um,absorbance_10mm
+1,230.000,1000,13.200000
+1,240.000,200,17.485000
+1,250.000,200,26.820000
+1,260.000,200,29.985000
+1,270.000,200,24.420000
+1,280.000,1000,14.500000
+1,290.000,1000,6.400000
+1,300.000,1000,1.200000
+";
+    assert_eq!(run(&["dna", "1.5", "0.1"]), (0, csv.into(), "".into()));
+}
+
+#[test]
+fn rejected_joins_are_reported_and_change_the_exit_code() {
+    let (code, csv, errors) = run(&["bubble", "1.5", "0.1"]);
+    let segments: String = csv.lines().skip(1).map(|row| &row[..1]).collect();
+    assert_eq!((code, segments.as_str()), (2, "12222333"));
+    assert_eq!(
+        errors,
+        "didn't join 1000 µm at 230.000 nm to 200 µm at 240.000 nm: \
+         they give 14.500000 and 13.050000 at 280.000 nm\n\
+         didn't join 200 µm at 270.000 nm to 1000 µm at 280.000 nm: \
+         they give 13.050000 and 14.500000 at 280.000 nm\n"
+    );
+}
+
+#[test]
+fn a_wavelength_with_no_usable_reading_has_empty_cells() {
+    let (code, csv, _) = run(&["dna", "0.55", "0.1"]);
+    assert_eq!((code, csv.lines().nth(4)), (0, Some("1,260.000,,")));
+}
+
+#[test]
+fn a_failure_prints_no_spectrum() {
+    for (args, message) in [
+        (&["dna"][..], "usage: normalize-scans FOLDER LIMIT TOLERANCE"),
+        (&["dna", "NaN", "0.1"], "the limit has to be a number like 0.1, with at most 6 places"),
+        (&["nowhere", "1.5", "0.1"], "can't list the folder: no such file or folder"),
+        (&[".", "1.5", "0.1"], "the folder has no .scan files"),
+    ] {
+        assert_eq!(run(args), (1, "".into(), format!("{message}\n")));
+    }
+}
