@@ -1,0 +1,122 @@
+//! Calls the library on real folders, for what a fake disk can't show.
+
+use std::fmt::Write;
+use std::fs;
+use std::os::unix::fs::symlink;
+use std::path::{Path, PathBuf};
+use std::thread;
+
+use stet_pathlength::{
+    normalize_folder, stet, Absorbance, Defect, Problem, Spectrum, SystemFsError,
+};
+
+const SCAN: &str = "pathlength_um 200\n260 0.5\nend\n";
+
+fn new_folder(name: &str) -> PathBuf {
+    let folder = Path::new(env!("CARGO_TARGET_TMPDIR")).join(name);
+    if folder.exists() {
+        fs::remove_dir_all(&folder).unwrap();
+    }
+    fs::create_dir_all(&folder).unwrap();
+    folder
+}
+
+fn absorbance(text: &str) -> Absorbance {
+    text.parse().unwrap()
+}
+
+fn normalize(folder: &Path) -> Result<Spectrum, Problem> {
+    let call = normalize_folder(folder.to_str().unwrap(), absorbance("1.5"), absorbance("0.1"));
+    stet::block_on(call).map_err(|error| match error {
+        stet::Error::Failed(problem) => problem,
+        stet::Error::Call(error) => panic!("{error}"),
+    })
+}
+
+fn first_value(spectrum: &Spectrum) -> Absorbance {
+    spectrum.segments[0][0].choice.as_ref().unwrap().normalized
+}
+
+#[test]
+fn a_link_cannot_lead_out_of_the_folder() {
+    let outside = new_folder("outside").join("secret.scan");
+    fs::write(&outside, SCAN).unwrap();
+
+    for target in [outside.as_path(), Path::new("../outside/secret.scan")] {
+        let folder = new_folder("escaping");
+        symlink(target, folder.join("a.scan")).unwrap();
+        let denied =
+            Problem::UnreadableFile { name: "a.scan".into(), reason: SystemFsError::Denied };
+        assert_eq!(normalize(&folder), Err(denied));
+    }
+}
+
+#[test]
+fn a_link_inside_the_folder_is_followed() {
+    let folder = new_folder("linked");
+    fs::write(folder.join("raw"), SCAN).unwrap();
+    symlink("raw", folder.join("a.scan")).unwrap();
+    assert_eq!(first_value(&normalize(&folder).unwrap()), absorbance("25"));
+}
+
+#[test]
+fn a_damaged_file_is_named_in_the_failure() {
+    let folder = new_folder("damaged");
+    fs::write(folder.join("a.scan"), "pathlength_um 200\n260 0.").unwrap();
+    let problem = normalize(&folder).unwrap_err();
+    assert_eq!(
+        problem,
+        Problem::InvalidFile { name: "a.scan".into(), line: 3, defect: Defect::NoEnd }
+    );
+    assert_eq!(
+        problem.to_string(),
+        "a.scan, line 3: there's no `end` line, so the file may have been cut short"
+    );
+}
+
+#[test]
+fn a_senseless_limit_or_tolerance_is_rejected() {
+    for (limit, tolerance) in [("0", "0.1"), ("-1", "0.1"), ("1.5", "-0.000001")] {
+        let call = normalize_folder(".", absorbance(limit), absorbance(tolerance));
+        let Err(stet::Error::Call(error)) = stet::block_on(call) else {
+            panic!("{limit} and {tolerance} weren't rejected");
+        };
+        assert_eq!(error.kind, stet::ErrorKind::InvalidArgument);
+    }
+}
+
+#[test]
+fn calls_at_the_same_time_each_read_their_own_folder() {
+    thread::scope(|scope| {
+        for caller in 1..=4 {
+            scope.spawn(move || {
+                let folder = new_folder(&format!("caller-{caller}"));
+                let scan = format!("pathlength_um 1000\n260 0.{caller}\nend\n");
+                fs::write(folder.join("a.scan"), scan).unwrap();
+                for _ in 0..50 {
+                    let value = first_value(&normalize(&folder).unwrap());
+                    assert_eq!(value, absorbance(&caller.to_string()));
+                }
+            });
+        }
+    });
+}
+
+/// This would take hours if each join compared the two scans afresh.
+#[test]
+fn a_huge_scan_can_switch_at_every_wavelength() {
+    const WAVELENGTHS: usize = 500_000;
+
+    let folder = new_folder("huge");
+    for (pathlength, readings) in [(1000, ["1.499", "1.501"]), (200, ["0.25", "0.25"])] {
+        let mut text = format!("pathlength_um {pathlength}\n");
+        for i in (0..WAVELENGTHS).rev() {
+            writeln!(text, "{}.{:03} {}", 200 + i / 1000, i % 1000, readings[i % 2]).unwrap();
+        }
+        fs::write(folder.join(format!("{pathlength}.scan")), text + "end\n").unwrap();
+    }
+
+    let spectrum = normalize(&folder).unwrap();
+    assert_eq!(spectrum.segments.len(), WAVELENGTHS);
+    assert_eq!(spectrum.rejected_joins.len(), WAVELENGTHS - 1);
+}
