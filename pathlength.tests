@@ -69,3 +69,9 @@ test "a failing disk gives an error or the whole spectrum, and never part of one
     expect spectrum.rows() == drop_rows
   })
 }
+
+test "a problem says which files are at fault" {
+  expect "{Problem.unreadable_file("a.scan", :denied)}" == "can't read a.scan: access is denied"
+  expect "{Problem.repeated_pathlength(50, "a.scan", "b.scan")}"
+    == "a.scan and b.scan are both scans at 50 µm"
+}

@@ -1,4 +1,4 @@
-import ./scans { Reading, Scan }
+import ./scans { Absorbance, Reading, Scan }
 
 // Returns a scan with these readings at 1 nm, 2 nm and so on.
 fn scan(readings: [Reading]) -> Scan {
@@ -66,4 +66,40 @@ test "two pathlengths are compared at a wavelength that a third scan lacks" {
 
 test "scans with nothing in common give no segments" {
   expect normalize_pair([1], []) == Spectrum { segments: [], rejected_joins: [] }
+}
+
+// The readings at 1000 µm, 200 µm and 50 µm. With so few values, ties and switches are common.
+type Tenths = Int where -1 <= it <= 4
+type Row = [Tenths; 3]
+
+const model_pathlengths: [Micrometres; 3] = [1000, 200, 50]
+
+// Works out the reason for a refusal the slow way, with a limit of 0.3 and a tolerance of 2.
+fn expected_mismatch(rows: [Row], before: Micrometres, after: Micrometres) -> Mismatch? {
+  a = model_pathlengths.find(before) else panic("it's one of the three")
+  b = model_pathlengths.find(after) else panic("it's one of the three")
+
+  var overlap = List<(Int, Int, Int)>()
+  for i, row in rows {
+    if row[a] < 3 and row[b] < 3 {
+      overlap.push((i + 1, row[a] * 1000 / before, row[b] * 1000 / after))
+    }
+  }
+
+  worst = overlap.map(((_, x, y)) => (x - y).abs()).max() else return :no_overlap
+  if worst <= 2 { return none }
+  (at, left, right) =
+    overlap.first_where(((_, x, y)) => (x - y).abs() == worst) else panic("it's the maximum")
+  :disagreement(wavelength: Wavelength(at), before: Absorbance(left), after: Absorbance(right))
+}
+
+test "each refusal gives the reason that a plain comparison does" (rows: List<Row>) {
+  var scans: Scans = Map()
+  for column, pathlength in model_pathlengths {
+    scans[pathlength] = scan(rows.map(row => Absorbance.units(row[column] * 100_000)))
+  }
+
+  for join in normalize(scans, 0.3, 2).rejected_joins {
+    expect expected_mismatch(rows, join.before.pathlength, join.after.pathlength) == join.mismatch
+  }
 }
