@@ -66,9 +66,7 @@ fn stitch(points: [Point], scans: Scans, limit: LinearLimit, tolerance: Toleranc
 
   for at, point in points {
     invariant all_points(segments) + segment == points[..at]
-    invariant segment.is_empty() == (at == 0) and (at > 0 or segments.is_empty())
     invariant previous == last_side(segment)
-    invariant if previous is some(side) { scans.has(side.pathlength) }
     invariant every pair, known in compared {
       (known is none) == agree(scans, pair.0, pair.1, limit, tolerance)
     }
