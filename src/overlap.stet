@@ -133,8 +133,4 @@ proof fn rounding_adds_at_most_one(x: Int, p: Int, a: Int, y: Int, q: Int, b: In
   require (p * b - q * a).abs() <= gap * a * b
 
   claim (x - y).abs() <= gap + 1
-
-  prove -a * b <= 2 * (x * a - p) * b <= a * b
-  prove -a * b <= 2 * (y * b - q) * a <= a * b
-  prove -(gap + 1) * (a * b) <= (x - y) * (a * b) <= (gap + 1) * (a * b)
 }
