@@ -16,9 +16,25 @@
 1. A reading at or over the linear limit never gets into my spectrum.
 2. Each wavelength uses the longest pathlength that is under the limit there, and has no value only
    if none is.
-3. Each value is the chosen reading times 10 mm divided by its pathlength.
+3. Each value is the chosen reading times 10 mm divided by its pathlength, to the nearest millionth.
 4. I get exactly the wavelengths that all the files have, once each, in ascending order.
 5. Pathlengths that disagree by more than the tolerance are never joined, and I'm told of each join
    that was refused. Those that agree are joined.
-6. A scan file that is damaged or can't be read is an error. It is never skipped or used in part.
+6. A scan file that is malformed, cut short or unreadable is an error, and is never skipped or used
+   in part.
 7. Nothing outside the folder that I name is read, and nothing is written.
+
+## Other rules
+- A reading that equals the limit isn't under it. A difference that equals the tolerance is allowed.
+- Joins are judged on exact values, before rounding. A value that's halfway between two millionths
+  rounds to the even one.
+- Two pathlengths are compared even at wavelengths that a third file lacks.
+- If wavelengths with no value lie between two different pathlengths, that is still a join. When
+  it's refused, they stay in the earlier segment.
+- Wavelengths match only if they're equal as numbers. Nothing is interpolated. If the files have
+  none in common, the spectrum is empty.
+- Negative readings are used like any other.
+- It's an error if the folder has no scans, two files have the same pathlength, or a file repeats a
+  wavelength. `.scan` may be in upper or lower case.
+- A number with too many decimal places is an error, and isn't rounded. So is an absorbance beyond
+  ±900,000,000, which might not fit once scaled, or a pathlength that doesn't fit in 32 bits.
