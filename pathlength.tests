@@ -32,6 +32,57 @@ test "the caller's limit and tolerance are used" {
   expect normalize_folder("drop", 1.5, 0.04).rejected_joins.size == 1
 }
 
+test "each of five pathlengths is used where it's the longest under the limit" {
+  // Each wavelength saturates one more pathlength than the one before.
+  for name, scan in Map.of_pairs([
+    ("a", "100\n1 0.05\n2 0.1\n3 0.5\n4 1\n5 2"),
+    ("b", "1000\n1 0.5\n2 2\n3 3\n4 3\n5 3"),
+    ("c", "50\n1 0.025\n2 0.05\n3 0.25\n4 0.5\n5 1"),
+    ("d", "500\n1 0.25\n2 0.5\n3 2\n4 3\n5 3"),
+    ("e", "200\n1 0.1\n2 0.2\n3 1\n4 2\n5 3"),
+  ]) {
+    Fs.write_file("five/{name}.scan", "pathlength_um {scan}\nend\n")
+  }
+
+  spectrum = normalize_folder("five", 1.5, 0)
+  expect spectrum.rejected_joins.is_empty()
+  expect spectrum.rows() == [
+    "1.000 1000 5.000000",
+    "2.000 500 10.000000",
+    "3.000 200 50.000000",
+    "4.000 100 100.000000",
+    "5.000 50 200.000000",
+  ]
+}
+
+test "a scan with no rows leaves no wavelength in common" {
+  Fs.write_file("drop/{each("a", "z")}.scan", "pathlength_um 500\nend\n")
+  expect normalize_drop() == Spectrum { segments: [], rejected_joins: [] }
+}
+
+test "a scan with no rows is still a scan" {
+  Fs.write_file("blank/a.scan", "pathlength_um 500\nend\n")
+  expect normalize_folder("blank", 1.5, 0.1).segments.is_empty()
+
+  Fs.write_file("blank/b.scan", "pathlength_um 500\n250 1\nend\n")
+  expect normalize_folder("blank", 1.5, 0.1) fails :repeated_pathlength(500, "a.scan", "b.scan")
+}
+
+// Reading this as one of the drop's scans would change the spectrum.
+const third_scan = "pathlength_um 500\n250 0.5\nend\n"
+
+test "any name that ends in .scan is a scan" {
+  name: Str = each("a.Scan", ".scan", ".hidden.scan", "a.bak.scan", "500 µm.scan", "~a.scan")
+  Fs.write_file("drop/{name}", third_scan)
+  expect normalize_drop().rows() == ["250.000 1000 10.000000"]
+}
+
+test "no other name is a scan" {
+  name: Str = each("200um.scan.bak", "a.scan~", "a.scans", "a.scan ", "scan", "rescan", "a.sca")
+  Fs.write_file("drop/{name}", third_scan)
+  expect normalize_drop().rows() == drop_rows
+}
+
 test "other files and subfolders are left alone" {
   Fs.write_file("drop/notes.txt", "BSA, lot 7")
   Fs.write_file("drop/old/long.scan", "not a scan")
@@ -49,6 +100,11 @@ test "a damaged scan is named, with its line" {
   expect normalize_drop() fails :invalid_file("mid.scan", 2, :bad_absorbance)
 }
 
+test "an empty file isn't skipped" {
+  Fs.write_file("drop/mid.scan", "")
+  expect normalize_drop() fails :invalid_file("mid.scan", 1, :no_header)
+}
+
 test "a scan that can't be read isn't skipped" {
   Fs.write_file("drop/mid.scan/inside", "")
   expect normalize_drop() fails :unreadable_file("mid.scan", :is_folder)
@@ -56,6 +112,11 @@ test "a scan that can't be read isn't skipped" {
 
 test "two scans can't have the same pathlength" {
   Fs.write_file("drop/repeat.scan", "pathlength_um 1000\n250 1\nend\n")
+  expect normalize_drop() fails :repeated_pathlength(1000, "long.scan", "repeat.scan")
+}
+
+test "a copy of a scan is a repeat too" {
+  Fs.write_file("drop/repeat.scan", Fs.files["drop/long.scan"])
   expect normalize_drop() fails :repeated_pathlength(1000, "long.scan", "repeat.scan")
 }
 
