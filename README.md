@@ -67,7 +67,8 @@ end
 ```
 The pathlength comes first, in whole micrometres. Each row has a wavelength in nanometres (up to 3
 decimal places) and an absorbance (up to 6), with spaces or tabs between them. Rows may be in any
-order. `end` is required, so that a file that was cut short is noticed.
+order. `end` is required, so that a file that was cut short is noticed. A line ends with LF, CR LF
+or CR.
 
 ## What's proved
 For any scans, once they've been read:

@@ -21,8 +21,7 @@ pub table Defect      | description: Str {
 pub data BadLine { line: Int, defect: Defect }
 
 pub fn parse(contents: [u8]) -> ScanFile {
-  // Only a comment can hold anything but ASCII, so its encoding doesn't matter.
-  text = contents.utf8_lossy()
+  text = decode(contents)
   lines = text.lines()
 
   var file: ScanFile? = none, has_ended = false
@@ -45,6 +44,14 @@ pub fn parse(contents: [u8]) -> ScanFile {
   // Without this, a file that's still being written would lose wavelengths and digits unnoticed.
   if not has_ended { fail BadLine { line: lines.size + 1, defect: :no_end } }
   whole
+}
+
+// Returns a file's text, with an LF for each line ending. Editors break the line at a lone CR too,
+// so without that a comment could swallow a row that its author sees.
+fn decode(contents: [u8]) -> Text {
+  // Only a comment can hold anything but ASCII, so its encoding doesn't matter.
+  text = contents.utf8_lossy()
+  if text.has('\r') { text.replace("\r\n", "\n").replace("\r", "\n") } else { text }
 }
 
 fn parse_header(words: [Str], line: Int) -> Micrometres {

@@ -17,6 +17,16 @@ test "a file from Windows reads the same" {
   expect parse(concat(["# 200 ", micro_in_latin1, "m\n", sample])) == parse(sample)
 }
 
+test "a lone CR ends a line, so a comment can't swallow the row after it" {
+  expect parse(sample.replace("peak\n", "peak\r")) == parse(sample)
+  expect parse(sample.replace("\n", "\r")) == parse(sample)
+}
+
+test "each kind of line ending counts as one line" {
+  ending: Str = each("\n", "\r\n", "\r")
+  expect defect_in("pathlength_um 1\n\n260\nend".replace("\n", ending)) == (3, :bad_row)
+}
+
 test "a file that's cut short anywhere is refused" {
   expect parse(sample[..each(0..sample.size - 1)]) fails BadLine { .. }
 }
