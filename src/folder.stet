@@ -3,7 +3,7 @@
 import grants
 import system { FsError }
 import ./scan_file { Defect }
-import ./scans { Micrometres, Scans }
+import ./scans { Micrometres, Scan, Scans }
 
 // Why a folder's scans couldn't be read. Names are relative to the folder.
 pub type Problem =
@@ -29,12 +29,31 @@ Problem is Shown {
 // Returns every scan in the folder, or fails. Leaving one out could change the pathlengths that are
 // chosen, and hide a disagreement.
 pub fn read_scans(folder: grants.Readable) -> Scans {
-  claim if succeeds { not result.is_empty() }
+  claim never uses files except [grants.Readable.list_names, grants.Readable.read]
+  claim before grants.Readable.read(_, name, _) { is_listed_scan(name) }
+  claim if succeeds { not result.is_empty() and grants.Readable.read never failed }
+  claim if succeeds {
+    any grants.Readable.list_names(_, place) returned names {
+      place == "." and are_scans_of(result, names)
+    }
+  }
 
   names = folder.list_names(".") catch e { fail Problem.unreadable_folder(e.reason) }
 
   var scans: Scans = Map(), sources = Map<Micrometres, Text>()
-  for name in names {
+  for at, name in names {
+    invariant scans.size == names[..at].count(done => is_scan_name(done))
+    invariant every pathlength: Micrometres { scans.has(pathlength) == sources.has(pathlength) }
+    invariant every done in names[..at] {
+      if is_scan_name(done) { is_among(done, scans) }
+    }
+
+    invariant every pathlength, scan in scans {
+      names[..at].has(sources[pathlength])
+        and is_scan_name(sources[pathlength])
+        and was_read_as(sources[pathlength], pathlength, scan)
+    }
+
     if not name.lower_ascii().ends_with(".scan") { continue }
 
     contents = folder.read(name) catch e { fail Problem.unreadable_file(name, e.reason) }
@@ -49,4 +68,35 @@ pub fn read_scans(folder: grants.Readable) -> Scans {
 
   if scans.is_empty() { fail Problem.no_scans }
   scans
+}
+
+spec fn is_scan_name(name: Str) -> Bool { name.lower_ascii().ends_with(".scan") }
+
+spec fn is_listed_scan(name: Str) -> Bool {
+  is_scan_name(name) and any grants.Readable.list_names(_, _) returned names { names.has(name) }
+}
+
+// Whether there's one scan for each scan file in `names`, just as it was parsed, and no other.
+spec fn are_scans_of(scans: Scans, names: [Text]) -> Bool {
+  scans.size == names.count(name => is_scan_name(name))
+    and every name in names {
+      if is_scan_name(name) { is_among(name, scans) }
+    }
+    and every pathlength, scan in scans {
+      any name in names { is_scan_name(name) and was_read_as(name, pathlength, scan) }
+    }
+}
+
+spec fn is_among(name: Str, scans: Scans) -> Bool {
+  any pathlength, scan in scans { was_read_as(name, pathlength, scan) }
+}
+
+// Whether the file with this name was read, and held this scan.
+spec fn was_read_as(name: Str, pathlength: Micrometres, scan: Scan) -> Bool {
+  any grants.Readable.read(_, asked, _) returned contents {
+    asked == name
+      and scan_file.parse(contents) returns file
+      and file.pathlength == pathlength
+      and identical(file.scan, scan)
+  }
 }
