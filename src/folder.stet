@@ -38,6 +38,9 @@ pub fn read_scans(folder: grants.Readable) -> Scans {
     }
   }
 
+  // A good folder is never refused.
+  claim if fails problem { has_happened(problem) }
+
   names = folder.list_names(".") catch e { fail Problem.unreadable_folder(e.reason) }
 
   var scans: Scans = Map(), sources = Map<Micrometres, Text>()
@@ -98,5 +101,36 @@ spec fn was_read_as(name: Str, pathlength: Micrometres, scan: Scan) -> Bool {
       and scan_file.parse(contents) returns file
       and file.pathlength == pathlength
       and identical(file.scan, scan)
+  }
+}
+
+// Whether the folder really had this problem.
+spec fn has_happened(problem: Problem) -> Bool {
+  match problem {
+    :unreadable_folder(reason) => any grants.Readable.list_names(_, place) failed e {
+      place == "." and e.reason == reason
+    }
+    :no_scans => any grants.Readable.list_names(_, place) returned names {
+      place == "." and not names.any(name => is_scan_name(name))
+    }
+    :unreadable_file(name, reason) => any grants.Readable.read(_, asked, _) failed e {
+      asked == name and e.reason == reason
+    }
+    :invalid_file(name, line, defect) => any grants.Readable.read(_, asked, _) returned contents {
+      asked == name and scan_file.parse(contents) fails e and e.line == line and e.defect == defect
+    }
+    :repeated_pathlength(pathlength, first, second) => any grants.Readable.list_names(
+      _, _,
+    ) returned names {
+      any i, name in names { name == second and names[..i].has(first) }
+    }
+      and has_pathlength(first, pathlength)
+      and has_pathlength(second, pathlength)
+  }
+}
+
+spec fn has_pathlength(name: Str, pathlength: Micrometres) -> Bool {
+  any grants.Readable.read(_, asked, _) returned contents {
+    asked == name and scan_file.parse(contents) returns file and file.pathlength == pathlength
   }
 }
