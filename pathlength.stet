@@ -17,6 +17,15 @@ import ./src/spectrum { Spectrum, normalize }
 export fn normalize_folder(folder: Str, limit: LinearLimit, tolerance: Tolerance) waits -> Spectrum
     fails Problem {
   claim never uses files except [files.read]
+
+  // package.stet lets this read anywhere, so all reading has to go through the one grant.
+  claim never uses files except [read_scans]
+  claim read_scans.calls.size <= 1
+
+  claim if fails problem {
+    any read_scans(_) failed cause { cause == problem }
+  }
+
   claim if succeeds {
     any read_scans(_) returned scans { identical(result, normalize(scans, limit, tolerance)) }
   }
