@@ -62,6 +62,6 @@ pub spec fn is_linear(scan: Scan, wavelength: Wavelength, limit: LinearLimit) ->
 
 // Whether `normalized` is within half a millionth of reading × 10 mm / pathlength. That makes it
 // exact whenever the quotient has at most six decimal places.
-spec fn is_scaled(normalized: Absorbance, reading: Reading, pathlength: Micrometres) -> Bool {
+pub spec fn is_scaled(normalized: Absorbance, reading: Reading, pathlength: Micrometres) -> Bool {
   2 * (normalized.units * pathlength - reading.units * 10_000).abs() <= pathlength
 }

@@ -1,7 +1,7 @@
 // Decides whether two pathlengths agree well enough to be joined. Their overlap is the wavelengths
 // at which both have a reading under the limit.
 
-import ./choice { is_linear, scale }
+import ./choice { is_linear, is_scaled, scale }
 import ./scans {
   Absorbance, LinearLimit, Micrometres, Reading, Scans, Tolerance, Wavelength, standard_pathlength,
 }
@@ -25,6 +25,7 @@ pub fn find_mismatch(
   require scans.has(before), scans.has(after)
 
   claim (result is none) == agree(scans, before, after, limit, tolerance)
+  claim if result is some(mismatch) { is_right_reason(mismatch, scans, before, after, limit) }
 
   before_scan = scans[before]
   after_scan = scans[after]
@@ -32,14 +33,16 @@ pub fn find_mismatch(
   for wavelength, first in before_scan {
     invariant every done, reading in before_scan {
       if not _rest.has(done) and reading < limit and is_linear(after_scan, done, limit) {
-        worst is not none and scaled_gap(reading, before, after_scan[done], after) <= worst_gap
+        worst is some(found)
+          and exact_gap(reading, before, after_scan[done], after) <= worst_gap
+          and (found <= done or exact_gap(reading, before, after_scan[done], after) < worst_gap)
       }
     }
 
     invariant if worst is some(found) {
       is_linear(before_scan, found, limit)
         and is_linear(after_scan, found, limit)
-        and worst_gap == scaled_gap(before_scan[found], before, after_scan[found], after)
+        and worst_gap == exact_gap(before_scan[found], before, after_scan[found], after)
     }
 
     second = after_scan.get(wavelength) else continue
@@ -70,6 +73,8 @@ fn scaled_gap(
   b: Reading,
   b_pathlength: Micrometres,
 ) -> i128 {
+  claim result == exact_gap(a, a_pathlength, b, b_pathlength)
+
   difference = i128(a.units) * i128(b_pathlength) - i128(b.units) * i128(a_pathlength)
   max(difference, -difference) * standard_pathlength
 }
@@ -90,10 +95,41 @@ pub spec fn agree(
 
   overlaps and every wavelength, a_reading in a_scan {
     if a_reading < limit and b_scan.get(wavelength) is some(b_reading) and b_reading < limit {
-      // This is |a_reading × 10 mm / a − b_reading × 10 mm / b| <= tolerance, times a × b.
-      (a_reading.units * 10_000 * b - b_reading.units * 10_000 * a).abs() <= tolerance.units * a * b
+      exact_gap(a_reading, a, b_reading, b) <= tolerance.units * a * b
     }
   }
+}
+
+// Whether `mismatch` is true of these two pathlengths, as its type describes it.
+pub spec fn is_right_reason(
+  mismatch: Mismatch,
+  scans: Scans,
+  a: Micrometres,
+  b: Micrometres,
+  limit: LinearLimit,
+) -> Bool {
+  a_scan = scans.get(a) else return false
+  b_scan = scans.get(b) else return false
+  :disagreement(at, a_value, b_value) = mismatch else return every wavelength, reading in a_scan {
+    not (reading < limit and is_linear(b_scan, wavelength, limit))
+  }
+
+  if not (is_linear(a_scan, at, limit) and is_linear(b_scan, at, limit)) { return false }
+
+  largest = exact_gap(a_scan[at], a, b_scan[at], b)
+  is_scaled(a_value, a_scan[at], a)
+    and is_scaled(b_value, b_scan[at], b)
+    and every wavelength, reading in a_scan {
+      if reading < limit and is_linear(b_scan, wavelength, limit) {
+        gap = exact_gap(reading, a, b_scan[wavelength], b)
+        gap < largest or (gap == largest and at <= wavelength)
+      }
+    }
+}
+
+// This is |a_reading × 10 mm / a − b_reading × 10 mm / b| in millionths, times a × b.
+spec fn exact_gap(a_reading: Reading, a: Micrometres, b_reading: Reading, b: Micrometres) -> Int {
+  (a_reading.units * 10_000 * b - b_reading.units * 10_000 * a).abs()
 }
 
 // In the numbers that a user sees, pathlengths that agree are never further apart than the

@@ -1,7 +1,7 @@
 // Builds the 10 mm spectrum from a set of scans, and cuts it wherever a join is refused.
 
 import ./choice { Choice, choose, is_right_choice }
-import ./overlap { Mismatch, agree, find_mismatch }
+import ./overlap { Mismatch, agree, find_mismatch, is_right_reason }
 import ./scans {
   LinearLimit, Micrometres, Scans, Tolerance, Wavelength, common_wavelengths, is_common,
 }
@@ -69,6 +69,7 @@ fn stitch(points: [Point], scans: Scans, limit: LinearLimit, tolerance: Toleranc
     invariant previous == last_side(segment)
     invariant every pair, known in compared {
       (known is none) == agree(scans, pair.0, pair.1, limit, tolerance)
+        and (if known is some(mismatch) { is_right_reason(mismatch, scans, pair.0, pair.1, limit) })
     }
 
     invariant every done in segments { joins_agree(done, scans, limit, tolerance) }
@@ -144,7 +145,8 @@ spec fn joins_agree(
   }
 }
 
-// Whether `join` names the values on either side of a cut, and their pathlengths don't agree.
+// Whether `join` names the values on either side of a cut, their pathlengths don't agree, and it
+// says why.
 spec fn is_rightly_rejected(
   join: RejectedJoin,
   left: [Point],
@@ -158,6 +160,7 @@ spec fn is_rightly_rejected(
     and side_of(first) == join.after
     and join.before.pathlength != join.after.pathlength
     and not agree(scans, join.before.pathlength, join.after.pathlength, limit, tolerance)
+    and is_right_reason(join.mismatch, scans, join.before.pathlength, join.after.pathlength, limit)
 }
 
 // The last of these points that has a value.
