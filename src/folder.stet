@@ -30,12 +30,11 @@ Problem is Shown {
 // chosen, and hide a disagreement.
 pub fn read_scans(folder: grants.Readable) -> Scans {
   claim never uses files except [grants.Readable.list_names, grants.Readable.read]
+  claim before grants.Readable.list_names(_, place) { place == "." }
   claim before grants.Readable.read(_, name, _) { is_listed_scan(name) }
   claim if succeeds { not result.is_empty() and grants.Readable.read never failed }
   claim if succeeds {
-    any grants.Readable.list_names(_, place) returned names {
-      place == "." and are_scans_of(result, names)
-    }
+    any grants.Readable.list_names(_, _) returned names { are_scans_of(result, names) }
   }
 
   // A good folder is never refused.
@@ -62,6 +61,8 @@ pub fn read_scans(folder: grants.Readable) -> Scans {
     contents = folder.read(name) catch e { fail Problem.unreadable_file(name, e.reason) }
     file = scan_file.parse(contents) catch e { fail Problem.invalid_file(name, e.line, e.defect) }
     if sources.get(file.pathlength) is some(first) {
+      // Naming the position saves the prover a long search.
+      prove names[at] == name and names[..at].has(first)
       fail Problem.repeated_pathlength(file.pathlength, first, name)
     }
 
@@ -107,11 +108,11 @@ spec fn was_read_as(name: Str, pathlength: Micrometres, scan: Scan) -> Bool {
 // Whether the folder really had this problem.
 spec fn has_happened(problem: Problem) -> Bool {
   match problem {
-    :unreadable_folder(reason) => any grants.Readable.list_names(_, place) failed e {
-      place == "." and e.reason == reason
+    :unreadable_folder(reason) => any grants.Readable.list_names(_, _) failed e {
+      e.reason == reason
     }
-    :no_scans => any grants.Readable.list_names(_, place) returned names {
-      place == "." and not names.any(name => is_scan_name(name))
+    :no_scans => any grants.Readable.list_names(_, _) returned names {
+      not names.any(name => is_scan_name(name))
     }
     :unreadable_file(name, reason) => any grants.Readable.read(_, asked, _) failed e {
       asked == name and e.reason == reason
@@ -119,13 +120,15 @@ spec fn has_happened(problem: Problem) -> Bool {
     :invalid_file(name, line, defect) => any grants.Readable.read(_, asked, _) returned contents {
       asked == name and scan_file.parse(contents) fails e and e.line == line and e.defect == defect
     }
-    :repeated_pathlength(pathlength, first, second) => any grants.Readable.list_names(
-      _, _,
-    ) returned names {
-      any i, name in names { name == second and names[..i].has(first) }
-    }
+    :repeated_pathlength(pathlength, first, second) => is_listed_before(first, second)
       and has_pathlength(first, pathlength)
       and has_pathlength(second, pathlength)
+  }
+}
+
+spec fn is_listed_before(first: Str, second: Str) -> Bool {
+  any grants.Readable.list_names(_, _) returned names {
+    any i in 0..names.size { names[i] == second and names[..i].has(first) }
   }
 }
 
