@@ -1,9 +1,12 @@
 //! Calls the library on real folders, for what a fake disk can't show.
 
+use std::ffi::OsStr;
 use std::fmt::Write;
 use std::fs;
+use std::os::unix::ffi::OsStrExt;
 use std::os::unix::fs::symlink;
 use std::path::{Path, PathBuf};
+use std::process::Command;
 use std::thread;
 
 use stet_pathlength::{
@@ -57,6 +60,71 @@ fn a_link_inside_the_folder_is_followed() {
     fs::write(folder.join("raw"), SCAN).unwrap();
     symlink("raw", folder.join("a.scan")).unwrap();
     assert_eq!(first_value(&normalize(&folder).unwrap()), absorbance("25"));
+}
+
+#[test]
+fn a_link_cannot_lead_out_by_way_of_another() {
+    let outside = new_folder("beyond");
+    fs::write(outside.join("secret"), SCAN).unwrap();
+    let folder = new_folder("two-links");
+    symlink(outside, folder.join("door")).unwrap();
+    symlink("door/secret", folder.join("a.scan")).unwrap();
+
+    let denied = Problem::UnreadableFile { name: "a.scan".into(), reason: SystemFsError::Denied };
+    assert_eq!(normalize(&folder), Err(denied));
+}
+
+#[test]
+fn a_broken_link_or_a_pipe_is_not_skipped() {
+    let folder = new_folder("not-files");
+    fs::write(folder.join("a.scan"), SCAN).unwrap();
+    let odd = folder.join("b.scan");
+    let unreadable = |reason| Err(Problem::UnreadableFile { name: "b.scan".into(), reason });
+
+    symlink("gone", &odd).unwrap();
+    assert_eq!(normalize(&folder), unreadable(SystemFsError::Missing));
+
+    fs::remove_file(&odd).unwrap();
+    assert!(Command::new("mkfifo").arg(&odd).status().unwrap().success());
+    assert_eq!(normalize(&folder), unreadable(SystemFsError::NotFile));
+}
+
+#[test]
+fn a_scan_whose_name_is_not_utf8_is_read() {
+    let folder = new_folder("latin1");
+    fs::write(folder.join("50um.scan"), "pathlength_um 50\n260 0.1\nend\n").unwrap();
+    fs::write(folder.join(OsStr::from_bytes(b"200\xb5m.scan")), SCAN).unwrap();
+    assert_eq!(first_value(&normalize(&folder).unwrap()), absorbance("25"));
+}
+
+/// Each scan is the longest under the limit at one wavelength, so none can go missing unnoticed.
+#[test]
+fn each_of_hundreds_of_scans_is_used() {
+    const SCANS: u32 = 300;
+
+    let folder = new_folder("many");
+    for pathlength in 1..=SCANS {
+        let mut text = format!("pathlength_um {pathlength}\n");
+        for wavelength in 1..=SCANS {
+            writeln!(text, "{wavelength} {}", if pathlength <= wavelength { 0 } else { 2 })
+                .unwrap();
+        }
+        fs::write(folder.join(format!("{pathlength}.scan")), text + "end\n").unwrap();
+    }
+
+    let spectrum = normalize(&folder).unwrap();
+    let [segment] = spectrum.segments.as_slice() else { panic!("the spectrum was cut") };
+    let chosen = segment.iter().map(|point| point.choice.as_ref().unwrap().pathlength);
+    assert_eq!(chosen.collect::<Vec<_>>(), (1..=SCANS).collect::<Vec<_>>());
+}
+
+#[test]
+fn a_call_can_be_awaited_on_another_thread() {
+    let folder = new_folder("moved");
+    fs::write(folder.join("a.scan"), SCAN).unwrap();
+    let call = normalize_folder(folder.to_str().unwrap(), absorbance("1.5"), absorbance("0.1"));
+    let spectrum = thread::scope(|scope| scope.spawn(|| stet::block_on(call)).join().unwrap());
+    assert_eq!(first_value(&spectrum.unwrap()), absorbance("25"));
 }
 
 #[test]
