@@ -28,13 +28,15 @@ test "nothing is chosen if every reading is over the limit" {
 }
 
 test scale {
-  0.1234, 10_000   => 0.1234
-  0.1234, 50       => 24.68
-  -0.002, 1000     => -0.02
-  0.1, 30          => 33.333333
-  0.2, 30          => 66.666667
-  0.000001, 20_000 => 0
-  0.000003, 20_000 => 0.000002
-  900_000_000, 1   => 9_000_000_000_000
-  -900_000_000, 1  => -9_000_000_000_000
+  0.1234, 10_000    => 0.1234
+  0.1234, 50        => 24.68
+  -0.002, 1000      => -0.02
+  0.1, 30           => 33.333333
+  0.2, 30           => 66.666667
+  0.000001, 20_000  => 0
+  0.000003, 20_000  => 0.000002
+  -0.000001, 20_000 => 0
+  -0.000003, 20_000 => -0.000002
+  900_000_000, 1    => 9_000_000_000_000
+  -900_000_000, 1   => -9_000_000_000_000
 }

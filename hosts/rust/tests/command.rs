@@ -1,14 +1,20 @@
 //! Runs the built tool on the samples.
 
+use std::fs;
+use std::net::Shutdown;
+use std::os::fd::OwnedFd;
+use std::os::unix::net::UnixStream;
 use std::process::Command;
+
+fn tool(args: &[&str]) -> Command {
+    let mut command = Command::new(env!("CARGO_BIN_EXE_normalize-scans"));
+    command.current_dir(concat!(env!("CARGO_MANIFEST_DIR"), "/../../samples")).args(args);
+    command
+}
 
 /// Returns the exit code, the output and the error output.
 fn run(args: &[&str]) -> (i32, String, String) {
-    let output = Command::new(env!("CARGO_BIN_EXE_normalize-scans"))
-        .current_dir(concat!(env!("CARGO_MANIFEST_DIR"), "/../../samples"))
-        .args(args)
-        .output()
-        .unwrap();
+    let output = tool(args).output().unwrap();
     let text = |bytes| String::from_utf8(bytes).unwrap();
     (output.status.code().unwrap(), text(output.stdout), text(output.stderr))
 }
@@ -49,10 +55,36 @@ fn a_wavelength_with_no_usable_reading_has_empty_cells() {
 }
 
 #[test]
+fn a_single_join_with_no_overlap_is_reported() {
+    let folder = concat!(env!("CARGO_TARGET_TMPDIR"), "/no-overlap");
+    fs::create_dir_all(folder).unwrap();
+    fs::write(format!("{folder}/a.scan"), "pathlength_um 1000\n250 -0.01\n260.5 3\nend").unwrap();
+    fs::write(format!("{folder}/b.scan"), "pathlength_um 30\n250 2\n260.5 0.2\nend").unwrap();
+
+    let csv = "segment,wavelength_nm,pathlength_um,absorbance_10mm
+1,250.000,1000,-0.100000
+2,260.500,30,66.666667
+";
+    let report = "didn't join 1000 µm at 250.000 nm to 30 µm at 260.500 nm: \
+                  they're never both under the limit\n";
+    assert_eq!(run(&[folder, "1.5", "0.1"]), (2, csv.into(), report.into()));
+}
+
+#[test]
+fn output_that_cannot_be_written_is_a_failure_and_hides_no_join() {
+    let (closed, _reader) = UnixStream::pair().unwrap();
+    closed.shutdown(Shutdown::Write).unwrap();
+    let output = tool(&["bubble", "1.5", "0.1"]).stdout(OwnedFd::from(closed)).output().unwrap();
+    let errors = String::from_utf8(output.stderr).unwrap();
+    assert_eq!((output.status.code(), errors.matches("didn't join").count()), (Some(1), 2));
+}
+
+#[test]
 fn a_failure_prints_no_spectrum() {
     for (args, message) in [
         (&["dna"][..], "usage: normalize-scans FOLDER LIMIT TOLERANCE"),
         (&["dna", "NaN", "0.1"], "the limit has to be a number like 0.1, with at most 6 places"),
+        (&["dna", "1.5", "5%"], "the tolerance has to be a number like 0.1, with at most 6 places"),
         (&["nowhere", "1.5", "0.1"], "can't list the folder: no such file or folder"),
         (&[".", "1.5", "0.1"], "the folder has no .scan files"),
     ] {
