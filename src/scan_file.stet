@@ -53,12 +53,10 @@ pub fn parse(contents: [u8]) -> ScanFile {
     line = index + 1
     words = written.cut('#').0.words().list()
     prove statements(lines[..line]) == if words.is_empty() { done } else { done + [words] }
-    prove whole == statements(lines[..line]) + statements(lines[line..])
     if words.is_empty() { continue }
 
     // What's been read, and this line, are how the whole file begins.
     prove whole.size > done.size and whole[..done.size] == done and whole[done.size] == words
-    prove if has_ended { row_in(whole[1..whole.size - 1][rows.size]) is none }
     if has_ended { fail BadLine { line, defect: :text_after_end } }
 
     edit started = file else {
