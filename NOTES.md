@@ -23,6 +23,8 @@
 6. A scan file that is malformed, cut short or unreadable is an error, and is never skipped or used
    in part.
 7. Nothing outside the folder that I name is read, and nothing is written.
+8. Every scan in the folder counts, however many there are, and no other file does. A folder of good
+   scans is never refused.
 
 ## Other rules
 - A reading that equals the limit isn't under it. A difference that equals the tolerance is allowed.
@@ -36,5 +38,8 @@
 - Negative readings are used like any other.
 - It's an error if the folder has no scans, two files have the same pathlength, or a file repeats a
   wavelength. `.scan` may be in upper or lower case.
+- A scan with no rows counts, so it leaves no wavelength in common.
+- Hidden files count too. So the `._a.scan` that macOS leaves beside `a.scan` on some disks is an
+  error, since it isn't in the format.
 - A number with too many decimal places is an error, and isn't rounded. So is an absorbance beyond
   ±900,000,000, which might not fit once scaled, or a pathlength that doesn't fit in 32 bits.

@@ -55,8 +55,8 @@ fn main() -> Result<(), Box<dyn std::error::Error>> {
   about a second for each million readings.
 
 ## Scan files
-Each file in the folder whose name ends in `.scan` is one scan. Other files and subfolders are
-ignored.
+Each file in the folder whose name ends in `.scan` is one scan. Other names are ignored, and
+subfolders aren't searched. It's an error if such a name isn't a file that can be read.
 
 ```
 # A comment runs from # to the end of its line.
@@ -71,7 +71,19 @@ order. `end` is required, so that a file that was cut short is noticed. A line e
 or CR.
 
 ## What's proved
-For any scans, once they've been read:
+For any folder, given the names that the system lists and the bytes that it reads:
+- The spectrum is made from every file whose name ends in `.scan`, and from nothing else. No scan is
+  skipped, even one with no rows, and no other file is read.
+- A call fails just if the folder can't be listed or has no scans, a scan can't be read or isn't in
+  the format, or two have the same pathlength. The problem that it reports is a real one, and names
+  the right files.
+
+For any file, once it's been decoded as text:
+- It's accepted just if it has a header, then rows with no wavelength repeated, then `end`, with
+  every number in range.
+- Its scan has that pathlength and the reading on every row, and no other.
+
+For any scans:
 - The spectrum has exactly the wavelengths that all the scans have, once each, in ascending order.
 - Each chosen reading is that scan's own and is under the limit, and no longer pathlength's is. A
   wavelength has no value only if no reading there is under the limit.
@@ -80,10 +92,26 @@ For any scans, once they've been read:
 - Within a segment, the choice only switches between pathlengths that overlap and are within the
   tolerance all through their overlap. The spectrum is cut at every other switch and nowhere else,
   and each cut is listed with the wavelength and pathlength on both sides.
+- The reason for each cut is true. Either the two have no overlap, or it gives the lowest of the
+  wavelengths where they differ most, and both values there.
 
-The compiler also checks that the library never writes to a file.
+The compiler also checks that the library never writes to a file, and only reads by listing and
+reading through one grant of access to a folder.
+
+The proofs rely on Stet's standard library, such as for reading a decimal number. They're about the
+calls that return, so they don't cover running out of memory. They also don't say that the files
+were all read at the same moment, so let the instrument finish writing first.
 
 ## What's only tested
-Finding and parsing the files, the reason that's given for a rejected join, and the Rust tool.
+- That the grant is for the folder that you named.
+- Decoding a file that has CR line endings, or isn't valid UTF-8. Any other is proved to be left as
+  it is.
+- Which line and defect are reported for a malformed file, and the wording of messages.
+- That a value that's halfway between two millionths rounds to the even one.
+- Calls from Rust, including those on several threads at once, and the Rust tool.
 
-Staying inside the folder is checked on every read, and a link that leads out of it is an error.
+tests/model.tests also compares generated folders of up to seven scans with a plain model.
+
+## What's checked at run time
+- Every read stays inside the folder, and a link that leads out of it is an error.
+- The limit is over 0, and the tolerance isn't negative.
