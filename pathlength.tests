@@ -100,6 +100,11 @@ test "a damaged scan is named, with its line" {
   expect normalize_drop() fails :invalid_file("mid.scan", 2, :bad_absorbance)
 }
 
+test "a peak that's too dark to measure isn't taken for a reading of 1" {
+  Fs.write_file("drop/long.scan", "pathlength_um 1000\n250 1.000000\n260 1.#INF00\nend\n")
+  expect normalize_drop() fails :invalid_file("long.scan", 3, :bad_absorbance)
+}
+
 test "an empty file isn't skipped" {
   Fs.write_file("drop/mid.scan", "")
   expect normalize_drop() fails :invalid_file("mid.scan", 1, :no_header)
