@@ -1,5 +1,7 @@
 const sample = "# BSA, drop 3\n\npathlength_um 200\n280\t0.5  # the peak\n260.5 -1.2e-3\nend\n"
 
+type Letter = u8 where 'A' <= it <= 'Z'
+
 fn defect_in(text: Str) -> (Int, Defect)? {
   _ = parse(text) catch e { return (e.line, e.defect) }
   none
@@ -25,6 +27,28 @@ test "a lone CR ends a line, so a comment can't swallow the row after it" {
 test "each kind of line ending counts as one line" {
   ending: Str = each("\n", "\r\n", "\r")
   expect defect_in("pathlength_um 1\n\n260\nend".replace("\n", ending)) == (3, :bad_row)
+}
+
+test "no way of printing infinity or NaN is a reading" {
+  sign: Str = each("", "+", "-")
+  word: Str =
+    each("inf", "Infinity", "nan", "nan(ind)", "∞", "#NUM!", "1.#INF", "1.#IND", "1.#QNAN")
+  padding: Str = each("", "00", "00e+000")
+  comment: Str = each("", " # dark", "#dark")
+  expect defect_in("pathlength_um 1\n260 {sign}{word}{padding}{comment}\nend") is some((2, _))
+}
+
+// Microsoft's C library rounded those words as if they were digits, to get 1.#J, 1.#IO or 1.#R.
+test "no word in the shape of 1.#INF is a reading" (whole: u16, letters: List<Letter>) {
+  var word = "{whole}.#"
+  for letter in letters { word.push(letter) }
+  expect defect_in("pathlength_um 1\n260 {word}\nend") == (2, :bad_absorbance)
+}
+
+test "a comment may touch a reading, and doesn't change it" (reading: Reading) {
+  gap: Str = each("", " ", "\t")
+  expect parse("pathlength_um 1{gap}#µm\n260 {reading}{gap}#INF, no.#2\nend{gap}#")
+    == ScanFile { pathlength: 1, scan: Map.of_pairs([(260, reading)]) }
 }
 
 test "a file that's cut short anywhere is refused" {
