@@ -68,7 +68,8 @@ end
 The pathlength comes first, in whole micrometres. Each row has a wavelength in nanometres (up to 3
 decimal places) and an absorbance (up to 6), with spaces or tabs between them. Rows may be in any
 order. `end` is required, so that a file that was cut short is noticed. A line ends with LF, CR LF
-or CR.
+or CR. A `#` straight after a decimal point doesn't begin a comment, so the `1.#INF` that some
+instruments print for infinity is an error, and not a reading of 1.
 
 ## What's proved
 For any folder, given the names that the system lists and the bytes that it reads:

@@ -51,7 +51,7 @@ pub fn parse(contents: [u8]) -> ScanFile {
     invariant if file is some(so_far) { holds_just(so_far.scan, rows) }
 
     line = index + 1
-    words = written.cut('#').0.words().list()
+    words = without_comment(written).words().list()
     prove statements(lines[..line]) == if words.is_empty() { done } else { done + [words] }
     if words.is_empty() { continue }
 
@@ -90,6 +90,15 @@ fn decode(contents: [u8]) -> Text {
   if text.has('\r') { text.replace("\r\n", "\n").replace("\r", "\n") } else { text }
 }
 
+// A # straight after a point doesn't begin a comment. Some instruments print an infinite absorbance
+// as 1.#INF, which would then be a reading of 1.
+fn without_comment(line: Str) -> Str {
+  claim result == uncommented(line)
+
+  before = line.cut('#').0
+  if before.ends_with(".") { line } else { before }
+}
+
 fn parse_header(words: [Str], line: Int) -> Micrometres {
   claim if succeeds { pathlength_in(words) == result } else { pathlength_in(words) is none }
 
@@ -126,7 +135,11 @@ type Statement = List<List<u8>>
 
 // The lines that aren't blank or just a comment.
 spec fn statements(lines: [Str]) -> [Statement] {
-  lines.map(line => line.cut('#').0.word_list()).filter(words => not words.is_empty())
+  lines.map(line => uncommented(line).word_list()).filter(words => not words.is_empty())
+}
+
+spec fn uncommented(line: [u8]) -> [u8] {
+  if line.find('#') is some(at) and (at == 0 or line[at - 1] != '.') { line[..at] } else { line }
 }
 
 // Whether these are a header, any number of rows, and `end`.
