@@ -105,6 +105,13 @@ test "a peak that's too dark to measure isn't taken for a reading of 1" {
   expect normalize_drop() fails :invalid_file("long.scan", 3, :bad_absorbance)
 }
 
+test "a scan that a crash left partly blank isn't used in part" {
+  // The zeros are where the end of the comment and the row for 260 nm were.
+  zeros: [u8; 16] = [0; 16]
+  Fs.write_file("drop/long.scan", concat(["pathlength_um 1000\n250 1 # la", zeros, "\nend\n"]))
+  expect normalize_drop() fails :invalid_file("long.scan", 2, _)
+}
+
 test "an empty file isn't skipped" {
   Fs.write_file("drop/mid.scan", "")
   expect normalize_drop() fails :invalid_file("mid.scan", 1, :no_header)
