@@ -24,7 +24,7 @@ pub fn parse(contents: [u8]) -> ScanFile {
   spec whole = statements(decode(contents).lines())
 
   // A file is accepted just if it's in the format, and then no row is lost, changed or made up.
-  claim succeeds == is_well_formed(whole)
+  claim succeeds == (not contents.has(0) and is_well_formed(whole))
   claim if succeeds {
     pathlength_in(whole[0]) == result.pathlength
       and holds_just(result.scan, whole[1..whole.size - 1])

@@ -55,6 +55,13 @@ test "a file that's cut short anywhere is refused" {
   expect parse(sample[..each(0..sample.size - 1)]) fails BadLine { .. }
 }
 
+test "a file with any stretch turned to zeros is refused" {
+  var damaged = copy sample.bytes
+  start = each(0..sample.size)
+  for at in start..=each(start..sample.size) { damaged[at] = 0 }
+  expect parse(damaged) fails BadLine { .. }
+}
+
 test defect_in {
   ""                                      => (1, :no_header)
   "260 0.1\nend"                          => (1, :no_header)
