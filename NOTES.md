@@ -41,5 +41,7 @@
 - A scan with no rows counts, so it leaves no wavelength in common.
 - Hidden files count too. So the `._a.scan` that macOS leaves beside `a.scan` on some disks is an
   error, since it isn't in the format.
+- A zero byte is an error even in a comment, since it may be where a crash lost some rows. So a
+  file in UTF-16 is an error too.
 - A number with too many decimal places is an error, and isn't rounded. So is an absorbance beyond
   ±900,000,000, which might not fit once scaled, or a pathlength that doesn't fit in 32 bits.

@@ -81,7 +81,7 @@ For any folder, given the names that the system lists and the bytes that it read
 
 For any file, once it's been decoded as text:
 - It's accepted just if it has a header, then rows with no wavelength repeated, then `end`, with
-  every number in range.
+  every number in range and no zero byte anywhere.
 - Its scan has that pathlength and the reading on every row, and no other.
 
 For any scans:

@@ -109,7 +109,7 @@ test "a scan that a crash left partly blank isn't used in part" {
   // The zeros are where the end of the comment and the row for 260 nm were.
   zeros: [u8; 16] = [0; 16]
   Fs.write_file("drop/long.scan", concat(["pathlength_um 1000\n250 1 # la", zeros, "\nend\n"]))
-  expect normalize_drop() fails :invalid_file("long.scan", 2, _)
+  expect normalize_drop() fails :invalid_file("long.scan", 2, :zero_byte)
 }
 
 test "an empty file isn't skipped" {

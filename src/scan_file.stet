@@ -14,6 +14,7 @@ pub table Defect      | description: Str {
   repeated_wavelength | "this wavelength already has a reading"
   no_end              | "there's no `end` line, so the file may have been cut short"
   text_after_end      | "only comments can follow `end`"
+  zero_byte           | "there's a zero byte, so the file is damaged or isn't UTF-8 text"
 }
 
 // Lines count from 1. Something that's missing at the end of the file is on the line after the
@@ -28,6 +29,11 @@ pub fn parse(contents: [u8]) -> ScanFile {
   claim if succeeds {
     pathlength_in(whole[0]) == result.pathlength
       and holds_just(result.scan, whole[1..whole.size - 1])
+  }
+
+  // A crash can leave zeros in place of some rows. In a comment, they'd go unnoticed.
+  if contents.find(0) is some(at) {
+    fail BadLine { line: decode(contents[..=at]).lines().size, defect: :zero_byte }
   }
 
   text = decode(contents)

@@ -83,6 +83,8 @@ test defect_in {
   "pathlength_um 1\n260 1\n260.0 1\nend"  => (3, :repeated_wavelength)
   "pathlength_um 1\n260 1\n"              => (3, :no_end)
   "pathlength_um 1\nend\n# fine\n260 1"   => (4, :text_after_end)
+  "\u{0}"                                 => (1, :zero_byte)
+  "pathlength_um 1\r\n\r\u{0}\nend"       => (3, :zero_byte)
 }
 
 test "any scan that's written out reads back the same" (file: ScanFile) {
