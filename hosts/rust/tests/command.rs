@@ -19,6 +19,12 @@ fn run(args: &[&str]) -> (i32, String, String) {
     (output.status.code().unwrap(), text(output.stdout), text(output.stderr))
 }
 
+fn unwritable() -> OwnedFd {
+    let (closed, _reader) = UnixStream::pair().unwrap();
+    closed.shutdown(Shutdown::Write).unwrap();
+    closed.into()
+}
+
 #[test]
 fn scans_that_agree_are_printed_as_one_segment() {
     let csv = "segment,wavelength_nm,pathlength_um,absorbance_10mm
@@ -72,11 +78,17 @@ fn a_single_join_with_no_overlap_is_reported() {
 
 #[test]
 fn output_that_cannot_be_written_is_a_failure_and_hides_no_join() {
-    let (closed, _reader) = UnixStream::pair().unwrap();
-    closed.shutdown(Shutdown::Write).unwrap();
-    let output = tool(&["bubble", "1.5", "0.1"]).stdout(OwnedFd::from(closed)).output().unwrap();
+    let output = tool(&["bubble", "1.5", "0.1"]).stdout(unwritable()).output().unwrap();
     let errors = String::from_utf8(output.stderr).unwrap();
     assert_eq!((output.status.code(), errors.matches("didn't join").count()), (Some(1), 2));
+}
+
+#[test]
+fn a_report_that_cannot_be_written_is_a_failure_and_prints_no_spectrum() {
+    for folder in ["bubble", "nowhere"] {
+        let output = tool(&[folder, "1.5", "0.1"]).stderr(unwritable()).output().unwrap();
+        assert_eq!((output.status.code(), output.stdout.len()), (Some(1), 0));
+    }
 }
 
 #[test]
