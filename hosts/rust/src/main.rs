@@ -11,7 +11,8 @@ const JOIN_REJECTED: u8 = 2;
 
 fn main() -> ExitCode {
     stet::block_on(run()).unwrap_or_else(|error| {
-        eprintln!("{error}");
+        // If this fails too, the exit code is all that's left to tell of it.
+        let _ = writeln!(io::stderr(), "{error}");
         ExitCode::FAILURE
     })
 }
@@ -31,7 +32,7 @@ async fn run() -> Result<ExitCode, Box<dyn Error>> {
 
     // These come first, so that they're seen even if the output is cut short.
     for join in &spectrum.rejected_joins {
-        eprintln!("{}", describe(join));
+        writeln!(io::stderr(), "{}", describe(join))?;
     }
     write_csv(&spectrum, BufWriter::new(io::stdout().lock()))?;
 
