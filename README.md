@@ -99,9 +99,11 @@ For any scans:
 The compiler also checks that the library never writes to a file, and only reads by listing and
 reading through one grant of access to a folder.
 
-The proofs rely on Stet's standard library, such as for reading a decimal number. They're about the
-calls that return, so they don't cover running out of memory. They also don't say that the files
-were all read at the same moment, so let the instrument finish writing first.
+No folder can make the library panic.
+
+The proofs rely on Stet's standard library, such as for reading a decimal number, and don't cover
+running out of memory. They also don't say that the files were all read at the same moment, so let
+the instrument finish writing first.
 
 ## What's only tested
 - That the grant is for the folder that you named.

@@ -1,6 +1,6 @@
 // Normalizes microvolume scans of one drop, taken at several pathlengths, to one 10 mm spectrum.
 
-must only panic explicitly
+must not panic
 
 import grants
 import system
