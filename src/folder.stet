@@ -37,7 +37,8 @@ pub fn read_scans(folder: grants.Readable) -> Scans {
     any grants.Readable.list_names(_, _) returned names { are_scans_of(result, names) }
   }
 
-  // A good folder is never refused.
+  // A good folder is never refused, however large its scans are.
+  claim before grants.Readable.read(_, _, max_bytes) { max_bytes == system.no_limit }
   claim if fails problem { has_happened(problem) }
 
   names = folder.list_names(".") catch e { fail Problem.unreadable_folder(e.reason) }
