@@ -29,6 +29,18 @@ test "each kind of line ending counts as one line" {
   expect defect_in("pathlength_um 1\n\n260\nend".replace("\n", ending)) == (3, :bad_row)
 }
 
+test "decoding changes nothing but line endings, and marks each byte that isn't UTF-8" {
+  ending: Str = each("\n", "\r\n", "\r")
+  for code in 0..256 {
+    byte: [u8; 1] = [u8(code)]
+    if byte[0] is '\r' | '\n' { continue }
+
+    shown = if code < 128 { "{Char(byte[0])}" } else { "\u{fffd}" }
+    expect decode(concat([byte, "1", byte, ending, byte, "µ\r\r\n\n", byte]))
+      == "{shown}1{shown}\n{shown}µ\n\n\n{shown}"
+  }
+}
+
 test "no way of printing infinity or NaN is a reading" {
   sign: Str = each("", "+", "-")
   word: Str =
