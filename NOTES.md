@@ -11,6 +11,21 @@
   no value and no pathlength.
 - **What is returned when a join is refused?** Every wavelength still is, but the spectrum is cut
   into separate segments at that join, and the join is listed.
+- **Can a saturated reading be under the limit?** We trust any that is, and only compare pathlengths
+  where the choice switches. So if an instrument writes -9999 for "too dark", or levels off below the
+  limit, that goes into the spectrum with no warning. We could refuse readings below a floor, or
+  check each chosen one against the next shorter pathlength.
+- **Is it an error if the scans have no wavelength in common?** We return an empty spectrum, and the
+  tool exits with 0. One aborted scan with no rows is enough to cause that. It could be a `Problem`.
+- **Should hidden files be skipped?** We read them, so a folder that a Mac copied to a USB stick can
+  be refused for its `._a.scan`. Skipping names that begin with a dot would mend that, but would also
+  leave out a real scan with such a name.
+- **Can the folder change during a call?** We assume not. If it's replaced, or is a link such as
+  `latest` that's pointed elsewhere, scans of two drops can be mixed with no error. A drop's id in
+  each header would show that.
+- **Should a file say how many rows it has?** It doesn't, so rows that were deleted from its middle
+  aren't missed. Nor is one that follows a comment after a line break that the format doesn't have,
+  such as U+2028.
 
 ## Rules that must always hold
 1. A reading at or over the linear limit never gets into my spectrum.
