@@ -1,0 +1,46 @@
+// The owner's cases. Each starts from one good folder of two scans, and changes a little of it.
+
+import system { FakeDisk }
+import ../pathlength { normalize_folder }
+
+const a_scan = "pathlength_um 1000\n250 1.2\n260 2.9\n270 1.0\nend\n"
+const b_scan = "pathlength_um 200\n250 0.24\n260 0.6\n270 0.2\nend\n"
+
+fn disk_with_base_folder() -> FakeDisk {
+  var disk = FakeDisk.new()
+  disk.write_file("base/a.scan", a_scan)
+  disk.write_file("base/b.scan", b_scan)
+  disk
+}
+
+with Fs, Disk, FileInfo, FileControl = disk_with_base_folder()
+
+// Returns the spectrum, with a bar between its segments, or else the problem's message.
+fn answer(folder: Str) -> Text {
+  spectrum = normalize_folder(folder, 1.5, 0.1) catch problem { return "{problem}" }
+  segments = spectrum.segments.map(segment => segment.map(point => {
+    choice = point.choice else return "{point.wavelength}"
+    "{point.wavelength} {choice.pathlength} {choice.normalized}"
+  }))
+
+  segments.map(points => points.join(", ")).join(" | ")
+}
+
+const base_answer = "250.000 1000 12.000000, 260.000 200 30.000000, 270.000 1000 10.000000"
+
+expect answer("base") == base_answer
+
+test "a marker for too dark isn't taken as a reading" {
+  Fs.write_file("base/a.scan", a_scan.replace("2.9", each("-9999", "-1")))
+  expect answer("base").starts_with("a.scan, line 3: an absorbance has to be over -1 ")
+}
+
+test "a reading just over -1 is used, though it's below -1 at 10 mm" {
+  Fs.write_file("base/a.scan", a_scan.replace("2.9", "-0.999999"))
+  expect answer("base") == "250.000 1000 12.000000, 260.000 1000 -9.999990, 270.000 1000 10.000000"
+}
+
+test "a marker is refused even at a wavelength that another scan lacks" {
+  Fs.write_file("base/b.scan", b_scan.replace("end", "280 -5\nend"))
+  expect answer("base").starts_with("b.scan, line 5: an absorbance has to be over -1 ")
+}
