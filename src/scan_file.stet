@@ -188,11 +188,7 @@ spec fn row_in(words: Statement) -> (Wavelength, Reading)? {
   if not (is_text(first) and is_text(second)) { return none }
   wavelength = Nanometres.read(first) else return none
   reading = Absorbance.read(second) else return none
-  if wavelength > 0 and -900_000_000 <= reading <= 900_000_000 {
-    (wavelength, reading)
-  } else {
-    none
-  }
+  if wavelength > 0 and -1 < reading <= 900_000_000 { (wavelength, reading) } else { none }
 }
 
 spec fn is_end(words: Statement) -> Bool { words is [word] and word == "end" }

@@ -57,6 +57,19 @@ test "no word in the shape of 1.#INF is a reading" (whole: u16, letters: List<Le
   expect defect_in("pathlength_um 1\n260 {word}\nend") == (2, :bad_absorbance)
 }
 
+test "a reading is accepted just if it's over -1" (millionths: Int) {
+  reading = Absorbance.units(millionths)
+  expect defect_in("pathlength_um 1\n260 {reading}\nend")
+    == if -1 < reading <= 900_000_000 { none } else { (2, Defect.bad_absorbance) }
+}
+
+// Some of these have too many digits to be read at all.
+test "however -1 or less is written, the error gives the rule" {
+  word: Str = each("-1", "-1.000000", "-01", "-10e-1", "-1.0000001", "-999999999", "-9.9E+37")
+  (line, defect) = defect_in("pathlength_um 1\n260 {word}\nend") else panic("{word} was accepted")
+  expect line == 2 and defect.description.starts_with("an absorbance has to be over -1 ")
+}
+
 test "a comment may touch a reading, and doesn't change it" (reading: Reading) {
   gap: Str = each("", " ", "\t")
   expect parse("pathlength_um 1{gap}#µm\n260 {reading}{gap}#INF, no.#2\nend{gap}#")

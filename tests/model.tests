@@ -41,12 +41,14 @@ fn random_drop(edit rng: random.Rng) -> List<ModelScan> {
 
 fn thousandths(count: Int) -> Absorbance { Absorbance.units(count * 1000) }
 
+fn row_text(i: Int, reading: Int) -> Text { "{i + 1} {thousandths(reading)}" }
+
 // Writes each scan with its rows in any order, beside a backup that mustn't be read.
 fn write_drop(scans: [ModelScan], edit rng: random.Rng) {
   for number, scan in scans {
     var rows = List<Text>()
     for i, measured in scan.readings {
-      if measured is some(reading) { rows.push("{i + 1} {thousandths(reading)}\n") }
+      if measured is some(reading) { rows.push("{row_text(i, reading)}\n") }
     }
 
     rng.shuffle(edit rows)
@@ -95,6 +97,22 @@ fn expected_lines(scans: [ModelScan]) -> List<Text> {
   lines
 }
 
+// Returns how the message begins for each problem that the written scans have.
+fn expected_problems(scans: [ModelScan]) -> List<Text> {
+  var problems = List<Text>()
+  for number, scan in scans {
+    for i, measured in scan.readings {
+      if measured is some(reading) and reading <= -1000 {
+        written = Fs.files["drop/{number}.scan"].utf8_lossy()
+        at = written.lines().find(row_text(i, reading)) else panic("it was written")
+        problems.push("{number}.scan, line {at + 1}: an absorbance has to be over -1 ")
+      }
+    }
+  }
+
+  problems
+}
+
 fn lines_of(spectrum: Spectrum) -> List<Text> {
   var lines = List<Text>()
   for i, segment in spectrum.segments {
@@ -113,11 +131,28 @@ fn lines_of(spectrum: Spectrum) -> List<Text> {
   lines
 }
 
-test "a folder of up to seven scans gives the model's spectrum" (seed: Int) {
-  var rng = random.new(seed)
-  scans = random_drop(edit rng)
+// Expects one of the model's problems if it has any, and otherwise its spectrum.
+fn compare_with_model(scans: [ModelScan], edit rng: random.Rng) {
   write_drop(scans, edit rng)
+  problems = expected_problems(scans)
+  spectrum = normalize_folder("drop", 1.5, 0.1) catch problem {
+    expect problems.any(start => "{problem}".starts_with(start))
+    return
+  }
 
-  spectrum = normalize_folder("drop", 1.5, 0.1)
+  expect problems.is_empty()
   expect lines_of(spectrum) == expected_lines(scans)
+}
+
+test "a folder of up to seven scans gives the model's answer" (seed: Int) {
+  var rng = random.new(seed)
+  compare_with_model(random_drop(edit rng), edit rng)
+}
+
+test "a low reading on any row gives the model's answer" (seed: Int, depth: u32) {
+  var rng = random.new(seed)
+  var scans = random_drop(edit rng)
+  edit scan = scans[rng.below(scans.size)]
+  scan.readings[rng.below(wavelength_count)] = each(-999, -1000, -1001 - Int(depth))
+  compare_with_model(scans, edit rng)
 }
