@@ -12,9 +12,8 @@
 - **What is returned when a join is refused?** Every wavelength still is, but the spectrum is cut
   into separate segments at that join, and the join is listed.
 - **Can a saturated reading be under the limit?** We trust any that is, and only compare pathlengths
-  where the choice switches. So if an instrument writes -9999 for "too dark", or levels off below the
-  limit, that goes into the spectrum with no warning. We could refuse readings below a floor, or
-  check each chosen one against the next shorter pathlength.
+  where the choice switches. So if an instrument levels off below the limit, that goes into the
+  spectrum with no warning. We could check each chosen one against the next shorter pathlength.
 - **Is it an error if the scans have no wavelength in common?** We return an empty spectrum, and the
   tool exits with 0. One aborted scan with no rows is enough to cause that. It could be a `Problem`.
 - **Should hidden files be skipped?** We read them, so a folder that a Mac copied to a USB stick can
@@ -40,6 +39,7 @@
 7. Nothing outside the folder that I name is read, and nothing is written.
 8. Every scan in the folder counts, however many there are, and no other file does. A folder of good
    scans is never refused.
+9. No spectrum is ever made from a folder in which a scan has a reading of -1 or less.
 
 ## Other rules
 - A reading that equals the limit isn't under it. A difference that equals the tolerance is allowed.
@@ -50,7 +50,6 @@
   it's refused, they stay in the earlier segment.
 - Wavelengths match only if they're equal as numbers. Nothing is interpolated. If the files have
   none in common, the spectrum is empty.
-- Negative readings are used like any other.
 - It's an error if the folder has no scans, two files have the same pathlength, or a file repeats a
   wavelength. `.scan` may be in upper or lower case.
 - A scan with no rows counts, so it leaves no wavelength in common.
@@ -58,5 +57,5 @@
   error, since it isn't in the format.
 - A zero byte is an error even in a comment, since it may be where a crash lost some rows. So a
   file in UTF-16 is an error too.
-- A number with too many decimal places is an error, and isn't rounded. So is an absorbance beyond
-  ±900,000,000, which might not fit once scaled, or a pathlength that doesn't fit in 32 bits.
+- A number with too many decimal places is an error, and isn't rounded. So is an absorbance over
+  900,000,000, which might not fit once scaled, or a pathlength that doesn't fit in 32 bits.

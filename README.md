@@ -71,10 +71,16 @@ order. `end` is required, so that a file that was cut short is noticed. A line e
 or CR. A `#` straight after a decimal point doesn't begin a comment, so the `1.#INF` that some
 instruments print for infinity is an error, and not a reading of 1.
 
+An absorbance has to be over -1, as it's written in the file. One of -1 or less, such as the -9999
+that some instruments write for "too dark", makes the file malformed, even on a row that wouldn't be
+used. Write "too dark" as a reading at or over the linear limit. Negative readings over -1 are used
+like any other, so a value on the 10 mm scale may still be below -1.
+
 ## What's proved
 For any folder, given the names that the system lists and the bytes that it reads:
 - The spectrum is made from every file whose name ends in `.scan`, and from nothing else. No scan is
   skipped, even one with no rows, and no other file is read.
+- No spectrum is made if a scan has a reading of -1 or less.
 - A call fails just if the folder can't be listed or has no scans, a scan can't be read or isn't in
   the format, or two have the same pathlength. The problem that it reports is a real one, and names
   the right files.

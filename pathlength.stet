@@ -30,15 +30,6 @@ export fn normalize_folder(folder: Str, limit: LinearLimit, tolerance: Tolerance
     any read_scans(_) returned scans { identical(result, normalize(scans, limit, tolerance)) }
   }
 
-  // No spectrum comes from scans that hold a marker such as -9999, even on a row that isn't used.
-  claim if succeeds {
-    every read_scans(_) returned scans {
-      every _, scan in scans {
-        every _, reading in scan { reading > -1 }
-      }
-    }
-  }
-
   scans = read_scans(grants.readable(system.any_path(folder)))
   normalize(scans, limit, tolerance)
 }

@@ -38,5 +38,5 @@ test scale {
   -0.000001, 20_000 => 0
   -0.000003, 20_000 => -0.000002
   900_000_000, 1    => 9_000_000_000_000
-  -900_000_000, 1   => -9_000_000_000_000
+  -0.999999, 1      => -9_999.99
 }

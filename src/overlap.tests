@@ -40,7 +40,7 @@ test "a difference that rounding would hide still counts" {
 test "the largest numbers don't overflow" {
   scans: Scans = Map.of_pairs([
     (4_294_967_295, Map.of_pairs([(260, 900_000_000)])),
-    (4_294_967_294, Map.of_pairs([(260, -900_000_000)])),
+    (4_294_967_294, Map.of_pairs([(260, -0.999999)])),
   ])
 
   most = Absorbance.units(Int.max_value())

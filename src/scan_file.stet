@@ -10,7 +10,7 @@ pub table Defect      | description: Str {
   bad_pathlength      | "the pathlength has to be a whole number of micrometres, from 1 to 4294967295"
   bad_row             | "expected a wavelength and an absorbance"
   bad_wavelength      | "the wavelength has to be a positive number with at most 3 decimal places"
-  bad_absorbance      | "the absorbance has to be a number within ±900000000, with at most 6 decimal places"
+  bad_absorbance      | "an absorbance has to be over -1 and at most 900000000, as a number with at most 6 decimal places"
   repeated_wavelength | "this wavelength already has a reading"
   no_end              | "there's no `end` line, so the file may have been cut short"
   text_after_end      | "only comments can follow `end`"

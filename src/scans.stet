@@ -11,9 +11,10 @@ pub type Micrometres = u32 where it > 0
 // An absorbance, at any pathlength.
 pub type Absorbance = Decimal(6)
 
-// An absorbance as it was measured. Noise can make one negative. The range is what still fits in an
-// Absorbance after scaling from 1 µm to 10 mm.
-pub type Reading = Absorbance where -900_000_000 <= it <= 900_000_000
+// An absorbance as it was measured. Noise can make one negative, but -1 or less is taken to be an
+// instrument's marker, such as -9999 for "too dark". The largest still fits in an Absorbance after
+// scaling from 1 µm to 10 mm.
+pub type Reading = Absorbance where -1 < it <= 900_000_000
 
 // The absorbance at which the instrument stops being linear. Only readings below it are used.
 pub type LinearLimit = Absorbance where it > 0
