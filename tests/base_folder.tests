@@ -44,3 +44,25 @@ test "a marker is refused even at a wavelength that another scan lacks" {
   Fs.write_file("base/b.scan", b_scan.replace("end", "280 -5\nend"))
   expect answer("base").starts_with("b.scan, line 5: an absorbance has to be over -1 ")
 }
+
+test "an aborted scan is an error, beside others or alone" {
+  folder: Str = each("base", "alone")
+  Fs.write_file("{folder}/c.scan", "pathlength_um 50\n# aborted\nend\n")
+  expect answer(folder) == "c.scan has no readings"
+}
+
+test "a scan whose wavelengths are all half a nanometre off is an error" {
+  Fs.write_file("base/c.scan", "pathlength_um 50\n250.5 0.06\n260.5 0.15\n270.5 0.05\nend\n")
+  expect answer("base") == "no wavelength is in all the scans"
+}
+
+test "it isn't enough that one scan shares a wavelength with each of the others" {
+  Fs.write_file("base/a.scan", "pathlength_um 1000\n250 1.2\nend\n")
+  Fs.write_file("base/c.scan", "pathlength_um 50\n260 0.15\nend\n")
+  expect answer("base") == "no wavelength is in all the scans"
+}
+
+test "a spectrum whose only wavelength has no value is a success" {
+  Fs.write_file("dark/a.scan", "pathlength_um 1000\n260 2.9\nend\n")
+  expect answer("dark") == "260.000"
+}
