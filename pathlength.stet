@@ -30,6 +30,9 @@ export fn normalize_folder(folder: Str, limit: LinearLimit, tolerance: Tolerance
     any read_scans(_) returned scans { identical(result, normalize(scans, limit, tolerance)) }
   }
 
+  // A call that succeeds never leaves its caller with nothing.
+  claim if succeeds { result.segments.any(segment => not segment.is_empty()) }
+
   scans = read_scans(grants.readable(system.any_path(folder)))
   normalize(scans, limit, tolerance)
 }

@@ -37,6 +37,11 @@ pub fn read_scans(folder: grants.Readable) -> Scans {
     any grants.Readable.list_names(_, _) returned names { are_scans_of(result, names) }
   }
 
+  // A scan that was aborted before its first row is an error.
+  claim if succeeds {
+    every _, scan in result { not scan.is_empty() }
+  }
+
   // A good folder is never refused, however large its scans are.
   claim before grants.Readable.read(_, _, max_bytes) { max_bytes == system.no_limit }
   claim if fails problem { has_happened(problem) }

@@ -101,6 +101,10 @@ fn expected_lines(scans: [ModelScan]) -> List<Text> {
 fn expected_problems(scans: [ModelScan]) -> List<Text> {
   var problems = List<Text>()
   for number, scan in scans {
+    if scan.readings.all(reading => reading is none) {
+      problems.push("{number}.scan has no readings")
+    }
+
     for i, measured in scan.readings {
       if measured is some(reading) and reading <= -1000 {
         written = Fs.files["drop/{number}.scan"].utf8_lossy()
@@ -108,6 +112,10 @@ fn expected_problems(scans: [ModelScan]) -> List<Text> {
         problems.push("{number}.scan, line {at + 1}: an absorbance has to be over -1 ")
       }
     }
+  }
+
+  if problems.is_empty() and expected_lines(scans).is_empty() {
+    problems.push("no wavelength is in all the scans")
   }
 
   problems
@@ -154,5 +162,20 @@ test "a low reading on any row gives the model's answer" (seed: Int, depth: u32)
   var scans = random_drop(edit rng)
   edit scan = scans[rng.below(scans.size)]
   scan.readings[rng.below(wavelength_count)] = each(-999, -1000, -1001 - Int(depth))
+  compare_with_model(scans, edit rng)
+}
+
+test "three scans with any of three wavelengths each give the model's answer" {
+  var rng = random.new(0), scans = List<ModelScan>()
+  for pathlength in [1000, 200, 50] {
+    // The last of the three wavelengths has no value.
+    var readings = List<Int?>.filled(wavelength_count, none)
+    for i, reading in [pathlength, 2 * pathlength, limit] {
+      if each(true, false) { readings[i] = reading }
+    }
+
+    scans.push(ModelScan { pathlength, readings })
+  }
+
   compare_with_model(scans, edit rng)
 }
