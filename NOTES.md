@@ -14,8 +14,6 @@
 - **Can a saturated reading be under the limit?** We trust any that is, and only compare pathlengths
   where the choice switches. So if an instrument levels off below the limit, that goes into the
   spectrum with no warning. We could check each chosen one against the next shorter pathlength.
-- **Is it an error if the scans have no wavelength in common?** We return an empty spectrum, and the
-  tool exits with 0. One aborted scan with no rows is enough to cause that. It could be a `Problem`.
 - **Should hidden files be skipped?** We read them, so a folder that a Mac copied to a USB stick can
   be refused for its `._a.scan`. Skipping names that begin with a dot would mend that, but would also
   leave out a real scan with such a name.
@@ -31,14 +29,15 @@
 2. Each wavelength uses the longest pathlength that is under the limit there, and has no value only
    if none is.
 3. Each value is the chosen reading times 10 mm divided by its pathlength, to the nearest millionth.
-4. I get exactly the wavelengths that all the files have, once each, in ascending order.
+4. A call that succeeds gives me at least one wavelength, and exactly those that all the scans have,
+   once each, in ascending order.
 5. Pathlengths that disagree by more than the tolerance are never joined, and I'm told of each join
    that was refused. Those that agree are joined.
 6. A scan file that is malformed, cut short or unreadable is an error, and is never skipped or used
    in part.
 7. Nothing outside the folder that I name is read, and nothing is written.
 8. Every scan in the folder counts, however many there are, and no other file does. A folder of good
-   scans is never refused.
+   scans with a wavelength in common is never refused.
 9. No spectrum is ever made from a folder in which a scan has a reading of -1 or less.
 
 ## Other rules
@@ -48,11 +47,9 @@
 - Two pathlengths are compared even at wavelengths that a third file lacks.
 - If wavelengths with no value lie between two different pathlengths, that is still a join. When
   it's refused, they stay in the earlier segment.
-- Wavelengths match only if they're equal as numbers. Nothing is interpolated. If the files have
-  none in common, the spectrum is empty.
+- Wavelengths match only if they're equal as numbers. Nothing is interpolated.
 - It's an error if the folder has no scans, two files have the same pathlength, or a file repeats a
   wavelength. `.scan` may be in upper or lower case.
-- A scan with no rows counts, so it leaves no wavelength in common.
 - Hidden files count too. So the `._a.scan` that macOS leaves beside `a.scan` on some disks is an
   error, since it isn't in the format.
 - A zero byte is an error even in a comment, since it may be where a crash lost some rows. So a

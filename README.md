@@ -50,7 +50,9 @@ fn main() -> Result<(), Box<dyn std::error::Error>> {
 - The limit has to be over 0, and the tolerance can't be negative.
 - Numbers are exact decimals. `units()` gives an absorbance in millionths, and a wavelength in
   thousandths of a nanometre.
-- If the scans can't be read, the call fails with a `Problem` that says where and why.
+- If the scans can't be read, the call fails with a `Problem` that says where and why. It also fails
+  if a scan has no rows, or no wavelength is in all the scans. A wavelength that they all have is a
+  success even if it has no value.
 - The future runs on any executor, but it reads and computes on the thread that polls it. That takes
   about a second for each million readings.
 
@@ -79,11 +81,12 @@ like any other, so a value on the 10 mm scale may still be below -1.
 ## What's proved
 For any folder, given the names that the system lists and the bytes that it reads:
 - The spectrum is made from every file whose name ends in `.scan`, and from nothing else. No scan is
-  skipped, even one with no rows, and no other file is read.
+  skipped, and no other file is read.
 - No spectrum is made if a scan has a reading of -1 or less.
-- A call fails just if the folder can't be listed or has no scans, a scan can't be read or isn't in
-  the format, or two have the same pathlength. The problem that it reports is a real one, and names
-  the right files.
+- A call that succeeds gives at least one wavelength.
+- A call fails just if the folder can't be listed or has no scans; a scan can't be read, isn't in the
+  format or has no rows; two have the same pathlength; or no wavelength is in all of them. The
+  problem that it reports is a real one, and names the right files.
 
 For any file, once it's been decoded as text:
 - It's accepted just if it has a header, then rows with no wavelength repeated, then `end`, with

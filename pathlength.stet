@@ -5,11 +5,12 @@ must not panic
 import grants
 import system
 import ./src/folder { Problem, read_scans }
-import ./src/scans { LinearLimit, Tolerance }
+import ./src/scans { LinearLimit, Tolerance, Wavelength, is_common }
 import ./src/spectrum { Spectrum, normalize }
 
 // Reads the .scan files in `folder`, and nothing outside it. At each wavelength that they all have,
-// it chooses the longest pathlength whose reading is under `limit`, and scales that to 10 mm.
+// it chooses the longest pathlength whose reading is under `limit`, and scales that to 10 mm. It
+// fails if they have no wavelength in common.
 //
 // Where the choice switches, the two pathlengths are joined only if their scaled readings are
 // within `tolerance` wherever both are under the limit. Otherwise the spectrum is cut there, so
@@ -23,7 +24,13 @@ export fn normalize_folder(folder: Str, limit: LinearLimit, tolerance: Tolerance
   claim read_scans.calls.size <= 1
 
   claim if fails problem {
-    any read_scans(_) failed cause { cause == problem }
+    if problem is :no_common_wavelength {
+      any read_scans(_) returned scans {
+        every wavelength: Wavelength { not is_common(scans, wavelength) }
+      }
+    } else {
+      any read_scans(_) failed cause { cause == problem }
+    }
   }
 
   claim if succeeds {
@@ -34,5 +41,7 @@ export fn normalize_folder(folder: Str, limit: LinearLimit, tolerance: Tolerance
   claim if succeeds { result.segments.any(segment => not segment.is_empty()) }
 
   scans = read_scans(grants.readable(system.any_path(folder)))
-  normalize(scans, limit, tolerance)
+  spectrum = normalize(scans, limit, tolerance)
+  if spectrum.segments.is_empty() { fail Problem.no_common_wavelength }
+  spectrum
 }

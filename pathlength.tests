@@ -55,17 +55,18 @@ test "each of five pathlengths is used where it's the longest under the limit" {
   ]
 }
 
-test "a scan with no rows leaves no wavelength in common" {
-  Fs.write_file("drop/{each("a", "z")}.scan", "pathlength_um 500\nend\n")
-  expect normalize_drop() == Spectrum { segments: [], rejected_joins: [] }
+test "a scan with no rows is named, whether it's read first or last" {
+  name: Text = each("A.scan", "z.scan")
+  Fs.write_file("drop/{name}", "pathlength_um 500\nend\n")
+  expect normalize_drop() fails :no_readings(name)
 }
 
-test "a scan with no rows is still a scan" {
+test "a scan with no rows is an error even if it was taken again" {
   Fs.write_file("blank/a.scan", "pathlength_um 500\nend\n")
-  expect normalize_folder("blank", 1.5, 0.1).segments.is_empty()
+  expect normalize_folder("blank", 1.5, 0.1) fails :no_readings("a.scan")
 
   Fs.write_file("blank/b.scan", "pathlength_um 500\n250 1\nend\n")
-  expect normalize_folder("blank", 1.5, 0.1) fails :repeated_pathlength(500, "a.scan", "b.scan")
+  expect normalize_folder("blank", 1.5, 0.1) fails :no_readings("a.scan")
 }
 
 // Reading this as one of the drop's scans would change the spectrum.

@@ -5,13 +5,15 @@ import system { FsError }
 import ./scan_file { Defect }
 import ./scans { Micrometres, Scan, Scans }
 
-// Why a folder's scans couldn't be read. Names are relative to the folder.
+// Why a folder gave no spectrum. Names are relative to the folder.
 pub type Problem =
   | unreadable_folder(reason: FsError)
   | no_scans
   | unreadable_file(name: Text, reason: FsError)
   | invalid_file(name: Text, line: Int, defect: Defect)
   | repeated_pathlength(pathlength: Micrometres, first: Text, second: Text)
+  | no_readings(name: Text)
+  | no_common_wavelength
 
 Problem is Shown {
   fn text(self) -> Text {
@@ -22,6 +24,8 @@ Problem is Shown {
       :invalid_file(name, line, defect) => "{name}, line {line}: {defect.description}"
       :repeated_pathlength(pathlength, first, second) =>
         "{first} and {second} are both scans at {pathlength} µm"
+      :no_readings(name) => "{name} has no readings"
+      :no_common_wavelength => "no wavelength is in all the scans"
     }
   }
 }
@@ -66,6 +70,7 @@ pub fn read_scans(folder: grants.Readable) -> Scans {
 
     contents = folder.read(name) catch e { fail Problem.unreadable_file(name, e.reason) }
     file = scan_file.parse(contents) catch e { fail Problem.invalid_file(name, e.line, e.defect) }
+    if file.scan.is_empty() { fail Problem.no_readings(name) }
     if sources.get(file.pathlength) is some(first) {
       // Naming the position saves the prover a long search.
       prove names[at] == name and names[..at].has(first)
@@ -111,7 +116,7 @@ spec fn was_read_as(name: Str, pathlength: Micrometres, scan: Scan) -> Bool {
   }
 }
 
-// Whether the folder really had this problem.
+// Whether reading the folder really met this problem.
 spec fn has_happened(problem: Problem) -> Bool {
   match problem {
     :unreadable_folder(reason) => any grants.Readable.list_names(_, _) failed e {
@@ -129,6 +134,10 @@ spec fn has_happened(problem: Problem) -> Bool {
     :repeated_pathlength(pathlength, first, second) => is_listed_before(first, second)
       and has_pathlength(first, pathlength)
       and has_pathlength(second, pathlength)
+    :no_readings(name) => any grants.Readable.read(_, asked, _) returned contents {
+      asked == name and scan_file.parse(contents) returns file and file.scan.is_empty()
+    }
+    :no_common_wavelength => false
   }
 }
 

@@ -9,7 +9,7 @@ import ./scans {
 // A spectrum on the 10 mm scale.
 pub data Spectrum {
   // Every wavelength that all the scans have, in ascending order. There's one segment unless a join
-  // was refused, and none if the scans have no wavelength in common.
+  // was refused.
   segments: List<List<Point>>,
   // The join that was refused between each segment and the next.
   rejected_joins: List<RejectedJoin>,
@@ -28,6 +28,7 @@ pub data RejectedJoin { before: JoinSide, after: JoinSide, mismatch: Mismatch }
 // The nearest wavelength with a value on one side of a join, and the pathlength that it uses.
 pub data JoinSide { wavelength: Wavelength, pathlength: Micrometres }
 
+// Returns no segments if the scans have no wavelength in common.
 pub fn normalize(scans: Scans, limit: LinearLimit, tolerance: Tolerance) -> Spectrum {
   require not scans.is_empty()
 

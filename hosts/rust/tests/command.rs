@@ -92,6 +92,24 @@ fn a_report_that_cannot_be_written_is_a_failure_and_prints_no_spectrum() {
 }
 
 #[test]
+fn a_scan_that_cannot_be_used_is_a_failure_and_prints_no_spectrum() {
+    let folder = concat!(env!("CARGO_TARGET_TMPDIR"), "/unusable");
+    fs::create_dir_all(folder).unwrap();
+    fs::write(format!("{folder}/a.scan"), "pathlength_um 1000\n260 1\nend").unwrap();
+
+    let marker = "b.scan, line 2: an absorbance has to be over -1 and at most 900000000, \
+                  as a number with at most 6 decimal places";
+    for (rows, message) in [
+        ("260 -9999", marker),
+        ("# aborted", "b.scan has no readings"),
+        ("260.5 0.2", "no wavelength is in all the scans"),
+    ] {
+        fs::write(format!("{folder}/b.scan"), format!("pathlength_um 200\n{rows}\nend")).unwrap();
+        assert_eq!(run(&[folder, "1.5", "0.1"]), (1, "".into(), format!("{message}\n")));
+    }
+}
+
+#[test]
 fn a_failure_prints_no_spectrum() {
     for (args, message) in [
         (&["dna"][..], "usage: normalize-scans FOLDER LIMIT TOLERANCE"),
