@@ -66,3 +66,25 @@ test "a spectrum whose only wavelength has no value is a success" {
   Fs.write_file("dark/a.scan", "pathlength_um 1000\n260 2.9\nend\n")
   expect answer("dark") == "260.000"
 }
+
+fn add_mac_files(folder: Str) {
+  magic: [u8; 4] = [0x00, 0x05, 0x16, 0x07]
+  Fs.write_file("{folder}/._a.scan", magic)
+  Fs.write_file("{folder}/._c.SCAN", "pathlength_um 50\n260 0.15\nend\n")
+}
+
+test "a folder that a Mac has copied gives the same answer" {
+  add_mac_files("base")
+  expect answer("base") == base_answer
+}
+
+test "a folder with only a Mac's files has no scans" {
+  add_mac_files("bare")
+  expect answer("bare") == "the folder has no .scan files"
+}
+
+test "a name that's only like a Mac's is still a scan" {
+  Fs.write_file("renamed/a.scan", a_scan)
+  Fs.write_file("renamed/{each(".b.scan", "_b.scan", "b._.scan")}", b_scan)
+  expect answer("renamed") == base_answer
+}
