@@ -84,6 +84,18 @@ test "no other name is a scan" {
   expect normalize_drop().rows() == drop_rows
 }
 
+test "a name that begins with ._ never changes a spectrum or a problem" (junk: List<u8>) {
+  Fs.write_file("damaged/a.scan", "pathlength_um 500\n250 OVER\nend\n")
+  Fs.write_file("empty/notes.txt", "")
+  name: Str = each("._long.scan", "._new.SCAN", "._.scan", "._._a.scan", "._a.scan/inside.scan")
+  contents = each(junk, copy third_scan.bytes, copy Fs.files["drop/long.scan"])
+  for folder in ["drop", "damaged", "empty"] { Fs.write_file("{folder}/{name}", contents) }
+
+  expect normalize_drop().rows() == drop_rows
+  expect normalize_folder("damaged", 1.5, 0.1) fails :invalid_file("a.scan", 2, :bad_absorbance)
+  expect normalize_folder("empty", 1.5, 0.1) fails :no_scans
+}
+
 test "other files and subfolders are left alone" {
   Fs.write_file("drop/notes.txt", "BSA, lot 7")
   Fs.write_file("drop/old/long.scan", "not a scan")

@@ -85,7 +85,9 @@ pub fn read_scans(folder: grants.Readable) -> Scans {
   scans
 }
 
-spec fn is_scan_name(name: Str) -> Bool { name.lower_ascii().ends_with(".scan") }
+spec fn is_scan_name(name: Str) -> Bool {
+  name.lower_ascii().ends_with(".scan") and not name.starts_with("._")
+}
 
 spec fn is_listed_scan(name: Str) -> Bool {
   is_scan_name(name) and any grants.Readable.list_names(_, _) returned names { names.has(name) }

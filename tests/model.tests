@@ -43,7 +43,7 @@ fn thousandths(count: Int) -> Absorbance { Absorbance.units(count * 1000) }
 
 fn row_text(i: Int, reading: Int) -> Text { "{i + 1} {thousandths(reading)}" }
 
-// Writes each scan with its rows in any order, beside a backup that mustn't be read.
+// Writes each scan with its rows in any order, beside two copies that mustn't be read.
 fn write_drop(scans: [ModelScan], edit rng: random.Rng) {
   for number, scan in scans {
     var rows = List<Text>()
@@ -55,6 +55,7 @@ fn write_drop(scans: [ModelScan], edit rng: random.Rng) {
     text = "pathlength_um {scan.pathlength}\n{rows.join("")}end\n"
     Fs.write_file("drop/{number}.scan", text)
     Fs.write_file("drop/{number}.scan.bak", text)
+    Fs.write_file("drop/._{number}.scan", text)
   }
 }
 

@@ -97,6 +97,19 @@ fn a_scan_whose_name_is_not_utf8_is_read() {
     assert_eq!(first_value(&normalize(&folder).unwrap()), absorbance("25"));
 }
 
+/// Each of these would be an error if it were opened.
+#[test]
+fn a_name_that_begins_with_dot_underscore_is_never_read() {
+    let folder = new_folder("._copied");
+    fs::write(folder.join("a.scan"), SCAN).unwrap();
+    fs::write(folder.join(OsStr::from_bytes(b"._200\xb5m.scan")), [0, 5, 22, 7]).unwrap();
+    fs::create_dir(folder.join("._folder.scan")).unwrap();
+    symlink("gone", folder.join("._broken.scan")).unwrap();
+    symlink("..", folder.join("._outside.scan")).unwrap();
+    assert!(Command::new("mkfifo").arg(folder.join("._pipe.scan")).status().unwrap().success());
+    assert_eq!(first_value(&normalize(&folder).unwrap()), absorbance("25"));
+}
+
 /// Each scan is the longest under the limit at one wavelength, so none can go missing unnoticed.
 #[test]
 fn each_of_hundreds_of_scans_is_used() {
