@@ -14,9 +14,9 @@
 - **Can a saturated reading be under the limit?** We trust any that is, and only compare pathlengths
   where the choice switches. So if an instrument levels off below the limit, that goes into the
   spectrum with no warning. We could check each chosen one against the next shorter pathlength.
-- **Should hidden files be skipped?** We read them, so a folder that a Mac copied to a USB stick can
-  be refused for its `._a.scan`. Skipping names that begin with a dot would mend that, but would also
-  leave out a real scan with such a name.
+- **What if a scan is a symbolic link to a name that begins with `._`?** We go by the link's own
+  name, and follow it like any other link inside the folder. So removing its target does change the
+  answer, to an error that names the link. It's the one exception to rule 10.
 - **Can the folder change during a call?** We assume not. If it's replaced, or is a link such as
   `latest` that's pointed elsewhere, scans of two drops can be mixed with no error. A drop's id in
   each header would show that.
@@ -39,6 +39,7 @@
 8. Every scan in the folder counts, however many there are, and no other file does. A folder of good
    scans with a wavelength in common is never refused.
 9. No spectrum is ever made from a folder in which a scan has a reading of -1 or less.
+10. Adding or removing files whose names begin with `._` never changes my answer.
 
 ## Other rules
 - A reading that equals the limit isn't under it. A difference that equals the tolerance is allowed.
@@ -50,8 +51,6 @@
 - Wavelengths match only if they're equal as numbers. Nothing is interpolated.
 - It's an error if the folder has no scans, two files have the same pathlength, or a file repeats a
   wavelength. `.scan` may be in upper or lower case.
-- Hidden files count too. So the `._a.scan` that macOS leaves beside `a.scan` on some disks is an
-  error, since it isn't in the format.
 - A zero byte is an error even in a comment, since it may be where a crash lost some rows. So a
   file in UTF-16 is an error too.
 - A number with too many decimal places is an error, and isn't rounded. So is an absorbance over

@@ -57,8 +57,9 @@ fn main() -> Result<(), Box<dyn std::error::Error>> {
   about a second for each million readings.
 
 ## Scan files
-Each file in the folder whose name ends in `.scan` is one scan. Other names are ignored, and
-subfolders aren't searched. It's an error if such a name isn't a file that can be read.
+Each file in the folder whose name ends in `.scan` is one scan, even a hidden one, unless the name
+begins with `._`, like the files that macOS leaves on a USB stick. Other names are ignored, and
+subfolders aren't searched. It's an error if a scan's name isn't a file that can be read.
 
 ```
 # A comment runs from # to the end of its line.
@@ -80,8 +81,8 @@ like any other, so a value on the 10 mm scale may still be below -1.
 
 ## What's proved
 For any folder, given the names that the system lists and the bytes that it reads:
-- The spectrum is made from every file whose name ends in `.scan`, and from nothing else. No scan is
-  skipped, and no other file is read.
+- The spectrum is made from every file whose name ends in `.scan` and doesn't begin with `._`, and
+  from nothing else. No scan is skipped, and no other name is read.
 - No spectrum is made if a scan has a reading of -1 or less.
 - A call that succeeds gives at least one wavelength.
 - A call fails just if the folder can't be listed or has no scans; a scan can't be read, isn't in the
@@ -119,6 +120,7 @@ the instrument finish writing first.
 - Decoding a file that has CR line endings, or isn't valid UTF-8. Any other is proved to be left as
   it is.
 - Which line and defect are reported for a malformed file, and the wording of messages.
+- That `._` files don't change which problem is reported, if a folder has several.
 - That a value that's halfway between two millionths rounds to the even one.
 - Calls from Rust, including those on several threads at once, and the Rust tool.
 

@@ -8,9 +8,9 @@ import ./src/folder { Problem, read_scans }
 import ./src/scans { LinearLimit, Tolerance, Wavelength, is_common }
 import ./src/spectrum { Spectrum, normalize }
 
-// Reads the .scan files in `folder`, and nothing outside it. At each wavelength that they all have,
-// it chooses the longest pathlength whose reading is under `limit`, and scales that to 10 mm. It
-// fails if they have no wavelength in common.
+// Reads the .scan files in `folder`, except those whose names begin with `._`, and nothing outside
+// it. At each wavelength that they all have, it chooses the longest pathlength whose reading is
+// under `limit`, and scales that to 10 mm. It fails if they have no wavelength in common.
 //
 // Where the choice switches, the two pathlengths are joined only if their scaled readings are
 // within `tolerance` wherever both are under the limit. Otherwise the spectrum is cut there, so

@@ -72,7 +72,7 @@ test "a scan with no rows is an error even if it was taken again" {
 // Reading this as one of the drop's scans would change the spectrum.
 const third_scan = "pathlength_um 500\n250 0.5\nend\n"
 
-test "any name that ends in .scan is a scan" {
+test "a name that ends in .scan is a scan, even if it's hidden" {
   name: Str = each("a.Scan", ".scan", ".hidden.scan", "a.bak.scan", "500 µm.scan", "~a.scan")
   Fs.write_file("drop/{name}", third_scan)
   expect normalize_drop().rows() == ["250.000 1000 10.000000"]
@@ -86,6 +86,7 @@ test "no other name is a scan" {
 
 test "a name that begins with ._ never changes a spectrum or a problem" (junk: List<u8>) {
   Fs.write_file("damaged/a.scan", "pathlength_um 500\n250 OVER\nend\n")
+  Fs.write_file("damaged/long.scan", "")
   Fs.write_file("empty/notes.txt", "")
   name: Str = each("._long.scan", "._new.SCAN", "._.scan", "._._a.scan", "._a.scan/inside.scan")
   contents = each(junk, copy third_scan.bytes, copy Fs.files["drop/long.scan"])

@@ -66,7 +66,8 @@ pub fn read_scans(folder: grants.Readable) -> Scans {
         and was_read_as(sources[pathlength], pathlength, scan)
     }
 
-    if not name.lower_ascii().ends_with(".scan") { continue }
+    // On some disks, macOS keeps a.scan's attributes in a hidden ._a.scan.
+    if name.starts_with("._") or not name.lower_ascii().ends_with(".scan") { continue }
 
     contents = folder.read(name) catch e { fail Problem.unreadable_file(name, e.reason) }
     file = scan_file.parse(contents) catch e { fail Problem.invalid_file(name, e.line, e.defect) }
