@@ -1,28 +1,9 @@
 # Notes
 
 ## Open questions
-- **Which wavelengths do two pathlengths "share"?** We take those that both files have and where
-  both readings are under the limit. A reading over the limit is known to be wrong, and there is one
-  beside every switch, so counting those would reject nearly every join.
-- **Is the tolerance absolute or relative?** We take it as absolute, in absorbance on the 10 mm
-  scale, and apply it to each shared wavelength and not to their average.
-- **What if no pathlength is under the limit at a wavelength?** The spec wants every common
-  wavelength in the output, and every chosen reading under the limit. So the wavelength stays, with
-  no value and no pathlength.
-- **What is returned when a join is refused?** Every wavelength still is, but the spectrum is cut
-  into separate segments at that join, and the join is listed.
-- **Can a saturated reading be under the limit?** We trust any that is, and only compare pathlengths
-  where the choice switches. So if an instrument levels off below the limit, that goes into the
-  spectrum with no warning. We could check each chosen one against the next shorter pathlength.
 - **What if a scan is a symbolic link to a name that begins with `._`?** We go by the link's own
   name, and follow it like any other link inside the folder. So removing its target does change the
   answer, to an error that names the link. It's the one exception to rule 10.
-- **Can the folder change during a call?** We assume not. If it's replaced, or is a link such as
-  `latest` that's pointed elsewhere, scans of two drops can be mixed with no error. A drop's id in
-  each header would show that.
-- **Should a file say how many rows it has?** It doesn't, so rows that were deleted from its middle
-  aren't missed. Nor is one that follows a comment after a line break that the format doesn't have,
-  such as U+2028.
 
 ## Rules that must always hold
 1. A reading at or over the linear limit never gets into my spectrum.
@@ -42,6 +23,19 @@
 10. Adding or removing files whose names begin with `._` never changes my answer.
 
 ## Other rules
+- Two pathlengths "share" the wavelengths that both files have and where both readings are under the
+  limit.
+- The tolerance is absolute, in absorbance on the 10 mm scale. It applies to each shared wavelength,
+  and not to their average.
+- If no pathlength is under the limit at a wavelength, it stays in the spectrum, with no value and no
+  pathlength.
+- When a join is refused, every wavelength is still returned. The spectrum is cut into separate
+  segments at that join, and the join is listed.
+- Any reading that's under the limit is trusted, and pathlengths are compared only where the choice
+  switches. If a detector levels off below the limit, the limit was set too high.
+- The caller keeps the folder unchanged during a call.
+- A file has no row count, so deleted rows can't be noticed. Only LF, CR LF and CR end a line, so a
+  comment runs on past any other break, such as U+2028.
 - A reading that equals the limit isn't under it. A difference that equals the tolerance is allowed.
 - Joins are judged on exact values, before rounding. A value that's halfway between two millionths
   rounds to the even one.

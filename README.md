@@ -8,6 +8,10 @@ your linear limit, and scales that reading to 10 mm. Where the choice switches, 
 pathlengths at every wavelength where both are under the limit. If they differ anywhere by more than
 your tolerance, or can't be compared at all, it cuts the spectrum there and tells you why.
 
+**Set the limit below where your detector levels off.** Pathlengths are compared only where the
+choice switches, so a reading that has levelled off under the limit can go into the spectrum with no
+warning.
+
 ## Try it
 Build the crate, and run the small tool in hosts/rust on a sample. Its arguments are the folder, the
 linear limit (as measured) and the tolerance (in absorbance at 10 mm).
@@ -53,6 +57,8 @@ fn main() -> Result<(), Box<dyn std::error::Error>> {
 - If the scans can't be read, the call fails with a `Problem` that says where and why. It also fails
   if a scan has no rows, or no wavelength is in all the scans. A wavelength that they all have is a
   success even if it has no value.
+- Keep the folder unchanged during a call. If it's replaced, or is a link that's pointed elsewhere,
+  scans of two drops can be mixed with no error.
 - The future runs on any executor, but it reads and computes on the thread that polls it. That takes
   about a second for each million readings.
 
@@ -70,9 +76,10 @@ end
 ```
 The pathlength comes first, in whole micrometres. Each row has a wavelength in nanometres (up to 3
 decimal places) and an absorbance (up to 6), with spaces or tabs between them. Rows may be in any
-order. `end` is required, so that a file that was cut short is noticed. A line ends with LF, CR LF
-or CR. A `#` straight after a decimal point doesn't begin a comment, so the `1.#INF` that some
-instruments print for infinity is an error, and not a reading of 1.
+order. `end` is required, so that a file that was cut short is noticed. There's no row count, so
+rows that were deleted from a file can't be noticed. A line ends with LF, CR LF or CR. A `#` straight
+after a decimal point doesn't begin a comment, so the `1.#INF` that some instruments print for
+infinity is an error, and not a reading of 1.
 
 An absorbance has to be over -1, as it's written in the file. One of -1 or less, such as the -9999
 that some instruments write for "too dark", makes the file malformed, even on a row that wouldn't be
