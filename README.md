@@ -90,7 +90,6 @@ like any other, so a value on the 10 mm scale may still be below -1.
 For any folder, given the names that the system lists and the bytes that it reads:
 - The spectrum is made from every file whose name ends in `.scan` and doesn't begin with `._`, and
   from nothing else. No scan is skipped, and no other name is read.
-- No spectrum is made if a scan has a reading of -1 or less.
 - A call that succeeds gives at least one wavelength.
 - A call fails just if the folder can't be listed or has no scans; a scan can't be read, isn't in the
   format or has no rows; two have the same pathlength; or no wavelength is in all of them. The
@@ -98,7 +97,8 @@ For any folder, given the names that the system lists and the bytes that it read
 
 For any file, once it's been decoded as text:
 - It's accepted just if it has a header, then rows with no wavelength repeated, then `end`, with
-  every number in range and no zero byte anywhere.
+  every number in range and no zero byte anywhere. So one absorbance of -1 or less, on any row,
+  means that no spectrum is made.
 - Its scan has that pathlength and the reading on every row, and no other.
 
 For any scans:

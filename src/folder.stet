@@ -140,7 +140,7 @@ spec fn has_happened(problem: Problem) -> Bool {
     :no_readings(name) => any grants.Readable.read(_, asked, _) returned contents {
       asked == name and scan_file.parse(contents) returns file and file.scan.is_empty()
     }
-    :no_common_wavelength => false
+    :no_common_wavelength => false  // This is only found once all the scans have been read.
   }
 }
 
