@@ -1,7 +1,8 @@
 // Chooses a pathlength for each wavelength, and scales its reading to 10 mm.
 
 import ./scans {
-  Absorbance, LinearLimit, Micrometres, Reading, Scan, Scans, Wavelength, standard_pathlength,
+  Absorbance, LinearLimit, Micrometres, NetReading, Reading, Scan, Scans, Wavelength,
+  standard_pathlength,
 }
 
 // The reading that was chosen at one wavelength.
@@ -30,7 +31,7 @@ pub fn choose(scans: Scans, wavelength: Wavelength, limit: LinearLimit) -> Choic
 }
 
 // Returns a reading on the 10 mm scale, to the nearest millionth.
-pub fn scale(reading: Reading, pathlength: Micrometres) -> Absorbance {
+pub fn scale(reading: NetReading, pathlength: Micrometres) -> Absorbance {
   claim is_scaled(result, reading, pathlength)
 
   (reading * standard_pathlength).div(pathlength, :half_even)
@@ -62,6 +63,10 @@ pub spec fn is_linear(scan: Scan, wavelength: Wavelength, limit: LinearLimit) ->
 
 // Whether `normalized` is within half a millionth of reading × 10 mm / pathlength. That makes it
 // exact whenever the quotient has at most six decimal places.
-pub spec fn is_scaled(normalized: Absorbance, reading: Reading, pathlength: Micrometres) -> Bool {
+pub spec fn is_scaled(
+  normalized: Absorbance,
+  reading: NetReading,
+  pathlength: Micrometres,
+) -> Bool {
   2 * (normalized.units * pathlength - reading.units * 10_000).abs() <= pathlength
 }

@@ -16,11 +16,22 @@ pub type Absorbance = Decimal(6)
 // scaling from 1 µm to 10 mm.
 pub type Reading = Absorbance where -1 < it <= 900_000_000
 
+// A reading less its scan's baseline, which is a mean of readings. This too still fits once scaled.
+pub type NetReading = Absorbance where -900_000_001 < it < 900_000_001
+
 // The absorbance at which the instrument stops being linear. Only readings below it are used.
 pub type LinearLimit = Absorbance where it > 0
 
 // How far apart two readings may be on the 10 mm scale, and still agree.
 pub type Tolerance = Absorbance where it >= 0
+
+pub type Percent = Decimal(2)
+
+// How much further apart two values may be, as a percentage of the one that's further from zero.
+pub type Share = Percent where 0 <= it <= 100
+
+// How far off any reading may be, as measured.
+pub type Noise = Absorbance where 0 <= it <= 1
 
 // The readings that were taken at one pathlength.
 pub type Scan = Map<Wavelength, Reading>
