@@ -4,6 +4,7 @@ must not panic
 
 import grants
 import system
+import ./src/comparison { Comparison }
 import ./src/folder { Problem, read_scans }
 import ./src/scans { LinearLimit, Tolerance, Wavelength, is_common }
 import ./src/spectrum { Spectrum, normalize }
@@ -34,14 +35,16 @@ export fn normalize_folder(folder: Str, limit: LinearLimit, tolerance: Tolerance
   }
 
   claim if succeeds {
-    any read_scans(_) returned scans { identical(result, normalize(scans, limit, tolerance)) }
+    any read_scans(_) returned scans {
+      identical(result, normalize(scans, limit, Comparison { tolerance }))
+    }
   }
 
   // A call that succeeds never leaves its caller with nothing.
   claim if succeeds { result.segments.any(segment => not segment.is_empty()) }
 
   scans = read_scans(grants.readable(system.any_path(folder)))
-  spectrum = normalize(scans, limit, tolerance)
+  spectrum = normalize(scans, limit, Comparison { tolerance })
   if spectrum.segments.is_empty() { fail Problem.no_common_wavelength }
   spectrum
 }

@@ -79,6 +79,19 @@ pub spec fn exact_excess(
   (a_value - b_value).abs() - allowance
 }
 
+// In a plain run nothing is corrected, and the allowance is just the tolerance.
+pub proof fn a_plain_run_allows_just_the_tolerance(
+  tolerance: Tolerance,
+  a_reading: Reading,
+  a: Micrometres,
+  b_reading: Reading,
+  b: Micrometres,
+) {
+  claim is_scaled(Comparison { tolerance }.correct(a_reading, a), a_reading, a)
+  claim exact_excess(Comparison { tolerance }, a_reading, a, b_reading, b)
+    == (a_reading.units * 10_000 * b - b_reading.units * 10_000 * a).abs() - tolerance.units * a * b
+}
+
 pub spec fn baseline_of(comparison: Comparison, pathlength: Micrometres) -> Reading {
   comparison.baselines.get(pathlength) else 0
 }

@@ -1,17 +1,17 @@
 // Decides whether two pathlengths agree well enough to be joined. Their overlap is the wavelengths
 // at which both have a reading under the limit.
 
-import ./choice { is_linear, is_scaled, scale }
-import ./scans {
-  Absorbance, LinearLimit, Micrometres, Reading, Scans, Tolerance, Wavelength, standard_pathlength,
-}
+import ./choice { is_linear, scale }
+import ./comparison { Comparison, exact_excess, is_corrected }
+import ./scans { Absorbance, LinearLimit, Micrometres, Scans, Tolerance, Wavelength }
 
 // Why two pathlengths can't be joined.
 pub type Mismatch =
   // There's no wavelength at which both are under the limit, so they can't be compared.
   | no_overlap
-  // They're further apart than the tolerance. This is the lowest of the wavelengths where they
-  // differ most, and the two readings there on the 10 mm scale.
+  // They're further apart than the tolerance, or in a checked run the allowance. This is the lowest
+  // of the wavelengths where they're furthest over it, and the two values there on the 10 mm scale.
+  // In a checked run, those are the corrected values.
   | disagreement(wavelength: Wavelength, before: Absorbance, after: Absorbance)
 
 // Compares the pathlengths on either side of a join. Returns none if they may be joined.
@@ -20,72 +20,63 @@ pub fn find_mismatch(
   before: Micrometres,
   after: Micrometres,
   limit: LinearLimit,
-  tolerance: Tolerance,
+  comparison: Comparison,
 ) -> Mismatch? {
   require scans.has(before), scans.has(after)
 
-  claim (result is none) == agree(scans, before, after, limit, tolerance)
-  claim if result is some(mismatch) { is_right_reason(mismatch, scans, before, after, limit) }
+  claim (result is none) == agree(scans, before, after, limit, comparison)
+  claim if result is some(mismatch) {
+    is_right_reason(mismatch, scans, before, after, limit, comparison)
+  }
 
   before_scan = scans[before]
   after_scan = scans[after]
-  var worst: Wavelength? = none, worst_gap: i128 = 0
+  var worst: Wavelength? = none, worst_excess: i128 = 0
   for wavelength, first in before_scan {
     invariant every done, reading in before_scan {
       if not _rest.has(done) and reading < limit and is_linear(after_scan, done, limit) {
         worst is some(found)
-          and exact_gap(reading, before, after_scan[done], after) <= worst_gap
-          and (found <= done or exact_gap(reading, before, after_scan[done], after) < worst_gap)
+          and exact_excess(comparison, reading, before, after_scan[done], after) <= worst_excess
+          and (found <= done
+            or exact_excess(comparison, reading, before, after_scan[done], after) < worst_excess)
       }
     }
 
     invariant if worst is some(found) {
       is_linear(before_scan, found, limit)
         and is_linear(after_scan, found, limit)
-        and worst_gap == exact_gap(before_scan[found], before, after_scan[found], after)
+        and worst_excess
+          == exact_excess(comparison, before_scan[found], before, after_scan[found], after)
     }
 
     second = after_scan.get(wavelength) else continue
     if first >= limit or second >= limit { continue }
 
-    gap = scaled_gap(first, before, second, after)
-    if worst is some(other) and (gap < worst_gap or (gap == worst_gap and other < wavelength)) {
+    excess = comparison.excess(first, before, second, after)
+    if worst is some(other)
+        and (excess < worst_excess or (excess == worst_excess and other < wavelength)) {
       continue
     }
 
-    (worst, worst_gap) = (wavelength, gap)
+    (worst, worst_excess) = (wavelength, excess)
   }
 
   at = worst else return :no_overlap
-  if worst_gap <= i128(tolerance.units) * i128(before) * i128(after) { return none }
+  if worst_excess <= 0 { return none }
   :disagreement(
     wavelength: at,
-    before: scale(before_scan[at], before),
-    after: scale(after_scan[at], after),
+    before: comparison.correct(before_scan[at], before),
+    after: comparison.correct(after_scan[at], after),
   )
 }
 
-// Returns how far apart two readings are on the 10 mm scale, in millionths, times both pathlengths.
-// Nothing is divided, so rounding can't carry a join across the tolerance.
-fn scaled_gap(
-  a: Reading,
-  a_pathlength: Micrometres,
-  b: Reading,
-  b_pathlength: Micrometres,
-) -> i128 {
-  claim result == exact_gap(a, a_pathlength, b, b_pathlength)
-
-  difference = i128(a.units) * i128(b_pathlength) - i128(b.units) * i128(a_pathlength)
-  max(difference, -difference) * standard_pathlength
-}
-
-// Whether two pathlengths overlap, and are within the tolerance all through their overlap.
+// Whether two pathlengths overlap, and are within the allowance all through their overlap.
 pub spec fn agree(
   scans: Scans,
   a: Micrometres,
   b: Micrometres,
   limit: LinearLimit,
-  tolerance: Tolerance,
+  comparison: Comparison,
 ) -> Bool {
   a_scan = scans.get(a) else return false
   b_scan = scans.get(b) else return false
@@ -95,7 +86,7 @@ pub spec fn agree(
 
   overlaps and every wavelength, a_reading in a_scan {
     if a_reading < limit and b_scan.get(wavelength) is some(b_reading) and b_reading < limit {
-      exact_gap(a_reading, a, b_reading, b) <= tolerance.units * a * b
+      exact_excess(comparison, a_reading, a, b_reading, b) <= 0
     }
   }
 }
@@ -107,6 +98,7 @@ pub spec fn is_right_reason(
   a: Micrometres,
   b: Micrometres,
   limit: LinearLimit,
+  comparison: Comparison,
 ) -> Bool {
   a_scan = scans.get(a) else return false
   b_scan = scans.get(b) else return false
@@ -116,24 +108,19 @@ pub spec fn is_right_reason(
 
   if not (is_linear(a_scan, at, limit) and is_linear(b_scan, at, limit)) { return false }
 
-  largest = exact_gap(a_scan[at], a, b_scan[at], b)
-  is_scaled(a_value, a_scan[at], a)
-    and is_scaled(b_value, b_scan[at], b)
+  largest = exact_excess(comparison, a_scan[at], a, b_scan[at], b)
+  is_corrected(a_value, comparison, a_scan[at], a)
+    and is_corrected(b_value, comparison, b_scan[at], b)
     and every wavelength, reading in a_scan {
       if reading < limit and is_linear(b_scan, wavelength, limit) {
-        gap = exact_gap(reading, a, b_scan[wavelength], b)
-        gap < largest or (gap == largest and at <= wavelength)
+        excess = exact_excess(comparison, reading, a, b_scan[wavelength], b)
+        excess < largest or (excess == largest and at <= wavelength)
       }
     }
 }
 
-// This is |a_reading × 10 mm / a − b_reading × 10 mm / b| in millionths, times a × b.
-spec fn exact_gap(a_reading: Reading, a: Micrometres, b_reading: Reading, b: Micrometres) -> Int {
-  (a_reading.units * 10_000 * b - b_reading.units * 10_000 * a).abs()
-}
-
-// In the numbers that a user sees, pathlengths that agree are never further apart than the
-// tolerance, apart from one millionth for rounding. This ties `agree` to the values in the
+// In the numbers that a user sees, pathlengths that agree in a plain run are never further apart
+// than the tolerance, apart from one millionth for rounding. This ties `agree` to the values in the
 // spectrum.
 pub proof fn a_join_adds_no_large_step(
   scans: Scans,
@@ -143,7 +130,7 @@ pub proof fn a_join_adds_no_large_step(
   tolerance: Tolerance,
   at: Wavelength,
 ) {
-  require agree(scans, a, b, limit, tolerance)
+  require agree(scans, a, b, limit, Comparison { tolerance })
   require is_linear(scans[a], at, limit), is_linear(scans[b], at, limit)
 
   claim (scale(scans[a][at], a).units - scale(scans[b][at], b).units).abs() <= tolerance.units + 1

@@ -1,3 +1,5 @@
+import ./scans { Reading }
+
 // Compares scans at 1000 µm and 200 µm, with a limit of 1.5.
 fn compare(
   long: [(Wavelength, Reading)],
@@ -5,7 +7,7 @@ fn compare(
   tolerance: Tolerance,
 ) -> Mismatch? {
   scans: Scans = Map.of_pairs([(1000, Map.of_pairs(long)), (200, Map.of_pairs(short))])
-  find_mismatch(scans, 1000, 200, 1.5, tolerance)
+  find_mismatch(scans, 1000, 200, 1.5, Comparison { tolerance })
 }
 
 test "a difference that's right on the tolerance is allowed, in either direction" {
@@ -33,8 +35,9 @@ test "a difference that rounding would hide still counts" {
   scans: Scans =
     Map.of_pairs([(30, Map.of_pairs([(260, 0.1)])), (10_000, Map.of_pairs([(260, 33.333333)]))])
 
-  expect find_mismatch(scans, 30, 10_000, 100, 0) is some(:disagreement(..))
-  expect find_mismatch(scans, 30, 10_000, 100, 0.000001) is none
+  expect find_mismatch(scans, 30, 10_000, 100, Comparison { tolerance: 0 })
+    is some(:disagreement(..))
+  expect find_mismatch(scans, 30, 10_000, 100, Comparison { tolerance: 0.000001 }) is none
 }
 
 test "the largest numbers don't overflow" {
@@ -44,5 +47,36 @@ test "the largest numbers don't overflow" {
   ])
 
   most = Absorbance.units(Int.max_value())
-  expect find_mismatch(scans, 4_294_967_295, 4_294_967_294, most, most) is none
+  expect find_mismatch(scans, 4_294_967_295, 4_294_967_294, most, Comparison { tolerance: most })
+    is none
+}
+
+test "a refusal gives the corrected values where they're furthest over the allowance" {
+  // At 250 nm, 14 and 15 are 0.1 over. At 300 and 310 nm, 1 and 1.5 are 0.41 over.
+  scans: Scans = Map.of_pairs([
+    (1000, Map.of_pairs([(310, 0.15), (250, 1.45), (300, 0.15)])),
+    (200, Map.of_pairs([(310, 0.02), (250, 0.29), (300, 0.02)])),
+  ])
+
+  strict = Comparison {
+    tolerance: 0,
+    share: 6,
+    baselines: Map.of_pairs([(1000, 0.05), (200, -0.01)]),
+  }
+
+  expect find_mismatch(scans, 1000, 200, 1.5, strict)
+    == :disagreement(wavelength: 300, before: 1, after: 1.5)
+  expect find_mismatch(scans, 1000, 200, 1.5, Comparison { ..strict, tolerance: 0.41 }) is none
+}
+
+test "the overlap goes by readings as measured, whatever their baselines" {
+  // Less its baseline, the 1.5 would be under the limit, and the 1.4 over it.
+  scans: Scans = Map.of_pairs([
+    (1000, Map.of_pairs([(250, 1.5), (260, 1)])),
+    (200, Map.of_pairs([(250, 0), (260, 1.4)])),
+  ])
+
+  comparison = Comparison { tolerance: 0, baselines: Map.of_pairs([(1000, 0.9), (200, -0.2)]) }
+  expect find_mismatch(scans, 1000, 200, 1.5, comparison)
+    == :disagreement(wavelength: 260, before: 1, after: 80)
 }

@@ -1,10 +1,9 @@
 // Builds the 10 mm spectrum from a set of scans, and cuts it wherever a join is refused.
 
 import ./choice { Choice, choose, is_right_choice }
+import ./comparison { Comparison }
 import ./overlap { Mismatch, agree, find_mismatch, is_right_reason }
-import ./scans {
-  LinearLimit, Micrometres, Scans, Tolerance, Wavelength, common_wavelengths, is_common,
-}
+import ./scans { LinearLimit, Micrometres, Scans, Wavelength, common_wavelengths, is_common }
 
 // A spectrum on the 10 mm scale.
 pub data Spectrum {
@@ -29,7 +28,7 @@ pub data RejectedJoin { before: JoinSide, after: JoinSide, mismatch: Mismatch }
 pub data JoinSide { wavelength: Wavelength, pathlength: Micrometres }
 
 // Returns no segments if the scans have no wavelength in common.
-pub fn normalize(scans: Scans, limit: LinearLimit, tolerance: Tolerance) -> Spectrum {
+pub fn normalize(scans: Scans, limit: LinearLimit, comparison: Comparison) -> Spectrum {
   require not scans.is_empty()
 
   spec points = all_points(result.segments)
@@ -43,20 +42,20 @@ pub fn normalize(scans: Scans, limit: LinearLimit, tolerance: Tolerance) -> Spec
     is_right_choice(point.choice, scans, point.wavelength, limit)
   }
 
-  claim is_stitched_right(result, scans, limit, tolerance)
+  claim is_stitched_right(result, scans, limit, comparison)
 
   chosen = common_wavelengths(scans)
     .map(wavelength => Point { wavelength, choice: choose(scans, wavelength, limit) })
-  stitch(chosen, scans, limit, tolerance)
+  stitch(chosen, scans, limit, comparison)
 }
 
-fn stitch(points: [Point], scans: Scans, limit: LinearLimit, tolerance: Tolerance) -> Spectrum {
+fn stitch(points: [Point], scans: Scans, limit: LinearLimit, comparison: Comparison) -> Spectrum {
   proved require every point in points {
     if point.choice is some(choice) { scans.has(choice.pathlength) }
   }
 
   claim all_points(result.segments) == points
-  claim is_stitched_right(result, scans, limit, tolerance)
+  claim is_stitched_right(result, scans, limit, comparison)
 
   var segments = List<List<Point>>(), rejected_joins = List<RejectedJoin>()
   var segment = List<Point>(), previous: JoinSide? = none
@@ -69,12 +68,14 @@ fn stitch(points: [Point], scans: Scans, limit: LinearLimit, tolerance: Toleranc
     invariant all_points(segments) + segment == points[..at]
     invariant previous == last_side(segment)
     invariant every pair, known in compared {
-      (known is none) == agree(scans, pair.0, pair.1, limit, tolerance)
-        and (if known is some(mismatch) { is_right_reason(mismatch, scans, pair.0, pair.1, limit) })
+      (known is none) == agree(scans, pair.0, pair.1, limit, comparison)
+        and (if known is some(mismatch) {
+          is_right_reason(mismatch, scans, pair.0, pair.1, limit, comparison)
+        })
     }
 
-    invariant every done in segments { joins_agree(done, scans, limit, tolerance) }
-    invariant joins_agree(segment, scans, limit, tolerance)
+    invariant every done in segments { joins_agree(done, scans, limit, comparison) }
+    invariant joins_agree(segment, scans, limit, comparison)
     invariant rejected_joins.size == segments.size
     invariant every i, join in rejected_joins {
       is_rightly_rejected(
@@ -83,7 +84,7 @@ fn stitch(points: [Point], scans: Scans, limit: LinearLimit, tolerance: Toleranc
         if i + 1 < segments.size { segments[i + 1] } else { segment },
         scans,
         limit,
-        tolerance,
+        comparison,
       )
     }
 
@@ -91,7 +92,7 @@ fn stitch(points: [Point], scans: Scans, limit: LinearLimit, tolerance: Toleranc
       after = JoinSide { wavelength: point.wavelength, pathlength: choice.pathlength }
       if previous is some(before) and before.pathlength != after.pathlength {
         verdict = compared.get_or_insert_by((before.pathlength, after.pathlength), () => {
-          find_mismatch(scans, before.pathlength, after.pathlength, limit, tolerance)
+          find_mismatch(scans, before.pathlength, after.pathlength, limit, comparison)
         })
 
         if verdict is some(mismatch) {
@@ -118,15 +119,15 @@ spec fn is_stitched_right(
   spectrum: Spectrum,
   scans: Scans,
   limit: LinearLimit,
-  tolerance: Tolerance,
+  comparison: Comparison,
 ) -> Bool {
   segments = spectrum.segments
   spectrum.rejected_joins.size == max(segments.size - 1, 0)
     and every segment in segments {
-      not segment.is_empty() and joins_agree(segment, scans, limit, tolerance)
+      not segment.is_empty() and joins_agree(segment, scans, limit, comparison)
     }
     and every i, join in spectrum.rejected_joins {
-      is_rightly_rejected(join, segments[i], segments[i + 1], scans, limit, tolerance)
+      is_rightly_rejected(join, segments[i], segments[i + 1], scans, limit, comparison)
     }
 }
 
@@ -136,12 +137,12 @@ spec fn joins_agree(
   segment: [Point],
   scans: Scans,
   limit: LinearLimit,
-  tolerance: Tolerance,
+  comparison: Comparison,
 ) -> Bool {
   every i, point in segment {
     if point.choice is some(after) and last_side(segment[..i]) is some(before) {
       before.pathlength == after.pathlength
-        or agree(scans, before.pathlength, after.pathlength, limit, tolerance)
+        or agree(scans, before.pathlength, after.pathlength, limit, comparison)
     }
   }
 }
@@ -154,14 +155,16 @@ spec fn is_rightly_rejected(
   right: [Point],
   scans: Scans,
   limit: LinearLimit,
-  tolerance: Tolerance,
+  comparison: Comparison,
 ) -> Bool {
   last_side(left) == join.before
     and right.first() is some(first)
     and side_of(first) == join.after
     and join.before.pathlength != join.after.pathlength
-    and not agree(scans, join.before.pathlength, join.after.pathlength, limit, tolerance)
-    and is_right_reason(join.mismatch, scans, join.before.pathlength, join.after.pathlength, limit)
+    and not agree(scans, join.before.pathlength, join.after.pathlength, limit, comparison)
+    and is_right_reason(
+      join.mismatch, scans, join.before.pathlength, join.after.pathlength, limit, comparison,
+    )
 }
 
 // The last of these points that has a value.

@@ -9,7 +9,9 @@ fn scan(readings: [Reading]) -> Scan {
 
 // Normalizes scans at 1000 µm and 200 µm, with a limit of 1.5 and a tolerance of 0.1.
 fn normalize_pair(long: [Reading], short: [Reading]) -> Spectrum {
-  normalize(Map.of_pairs([(200, scan(short)), (1000, scan(long))]), 1.5, 0.1)
+  normalize(Map.of_pairs([(200, scan(short)), (1000, scan(long))]), 1.5, Comparison {
+    tolerance: 0.1,
+  })
 }
 
 // The pathlengths that each segment uses, with 0 where there's none.
@@ -61,7 +63,7 @@ test "two pathlengths are compared at a wavelength that a third scan lacks" {
   scans: Scans =
     Map.of_pairs([(1000, scan([1, 3, 1])), (200, scan([0.2, 0.6, 0.3])), (50, scan([0.05, 0.15]))])
 
-  expect normalize(scans, 1.5, 0.1).pathlengths() == [[1000], [200]]
+  expect normalize(scans, 1.5, Comparison { tolerance: 0.1 }).pathlengths() == [[1000], [200]]
 }
 
 test "scans with nothing in common give no segments" {
@@ -99,7 +101,7 @@ test "each refusal gives the reason that a plain comparison does" (rows: List<Ro
     scans[pathlength] = scan(rows.map(row => Absorbance.units(row[column] * 100_000)))
   }
 
-  for join in normalize(scans, 0.3, 2).rejected_joins {
+  for join in normalize(scans, 0.3, Comparison { tolerance: 2 }).rejected_joins {
     expect expected_mismatch(rows, join.before.pathlength, join.after.pathlength) == join.mismatch
   }
 }
