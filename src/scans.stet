@@ -53,6 +53,14 @@ pub fn common_wavelengths(scans: Scans) -> List<Wavelength> {
   first.keys().filter(wavelength => scans.all((_, scan) => scan.has(wavelength))).sorted()
 }
 
+// Returns the scans' pathlengths, in descending order.
+pub fn longest_first(scans: Scans) -> List<Micrometres> {
+  claim every pathlength: Micrometres { result.has(pathlength) == scans.has(pathlength) }
+  claim every i in 1..result.size { result[i - 1] > result[i] }
+
+  scans.keys().sorted().reversed()
+}
+
 pub spec fn is_common(scans: Scans, wavelength: Wavelength) -> Bool {
   every _, scan in scans { scan.has(wavelength) }
 }
