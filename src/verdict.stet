@@ -1,0 +1,86 @@
+// Judges a value by its witness, which is the next shorter pathlength in the folder.
+
+import ./choice { Choice }
+import ./comparison { Comparison, exact_excess, is_corrected }
+import ./scans { Absorbance, LinearLimit, Micrometres, Scans, Wavelength, is_common }
+
+// What the next shorter pathlength says of a value. `corrected` is the witness's corrected value.
+pub type Verdict =
+  // The witness is under the limit, and agrees.
+  | confirmed(witness: Micrometres, corrected: Absorbance)
+  // The witness disagrees. Or it has no value because it's at or over the limit, though a shorter
+  // path shouldn't absorb more.
+  | contradicted(witness: Micrometres, corrected: Absorbance?)
+  // There's no shorter pathlength.
+  | unchecked
+
+pub fn judge(
+  scans: Scans,
+  wavelength: Wavelength,
+  choice: Choice,
+  limit: LinearLimit,
+  comparison: Comparison,
+) -> Verdict {
+  proved require is_common(scans, wavelength)
+
+  claim is_right_verdict(result, scans, wavelength, choice, limit, comparison)
+
+  witness = find_witness(scans, choice.pathlength) else return :unchecked
+  reading = scans[witness][wavelength]
+  if reading >= limit { return :contradicted(witness, none) }
+
+  corrected = comparison.correct(reading, witness)
+  if comparison.excess(choice.reading, choice.pathlength, reading, witness) <= 0 {
+    :confirmed(witness, corrected)
+  } else {
+    :contradicted(witness, corrected)
+  }
+}
+
+fn find_witness(scans: Scans, pathlength: Micrometres) -> Micrometres? {
+  claim match result {
+    some(witness) => is_witness(witness, scans, pathlength)
+    none => is_shortest(scans, pathlength)
+  }
+
+  var witness: Micrometres? = none
+  for other, _ in scans {
+    if other < pathlength and (witness is not some(found) or found < other) { witness = other }
+  }
+
+  witness
+}
+
+// Whether `verdict` is true of this value, as its type describes it.
+pub spec fn is_right_verdict(
+  verdict: Verdict,
+  scans: Scans,
+  wavelength: Wavelength,
+  choice: Choice,
+  limit: LinearLimit,
+  comparison: Comparison,
+) -> Bool {
+  (witness, corrected): (Micrometres, Absorbance?) = match verdict {
+    :confirmed(by, value) => (by, value)
+    :contradicted(by, value) => (by, value)
+    :unchecked => return is_shortest(scans, choice.pathlength)
+  }
+
+  if not is_witness(witness, scans, choice.pathlength) { return false }
+  reading = scans[witness].get(wavelength) else return false
+  value = corrected else return reading >= limit
+  reading < limit
+    and is_corrected(value, comparison, reading, witness)
+    and (verdict is :confirmed(..))
+      == (exact_excess(comparison, choice.reading, choice.pathlength, reading, witness) <= 0)
+}
+
+pub spec fn is_witness(witness: Micrometres, scans: Scans, pathlength: Micrometres) -> Bool {
+  scans.has(witness)
+    and witness < pathlength
+    and every other, _ in scans { not (witness < other < pathlength) }
+}
+
+spec fn is_shortest(scans: Scans, pathlength: Micrometres) -> Bool {
+  every other, _ in scans { other >= pathlength }
+}
