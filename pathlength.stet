@@ -4,9 +4,13 @@ must not panic
 
 import grants
 import system
+import ./src/baseline { BaselineProblem, BaselineRange, find_baselines }
+import ./src/checked { CheckedSpectrum, check }
 import ./src/comparison { Comparison }
 import ./src/folder { Problem, read_scans }
-import ./src/scans { LinearLimit, Tolerance, Wavelength, is_common }
+import ./src/scans {
+  LinearLimit, Noise, Share, Tolerance, Wavelength, common_wavelengths, is_common,
+}
 import ./src/spectrum { Spectrum, normalize }
 
 // Reads the .scan files in `folder`, except those whose names begin with `._`, and nothing outside
@@ -47,4 +51,68 @@ export fn normalize_folder(folder: Str, limit: LinearLimit, tolerance: Tolerance
   spectrum = normalize(scans, limit, Comparison { tolerance })
   if spectrum.segments.is_empty() { fail Problem.no_common_wavelength }
   spectrum
+}
+
+// Reads the folder and chooses pathlengths as `normalize_folder` does, and gives each value a
+// corrected value and a verdict from the next shorter pathlength.
+//
+// A corrected value has its scan's baseline taken off. That's the scan's mean over
+// `baseline_range`, or 0 if there's no range. Two corrected values agree if they differ by no more
+// than the sum of `tolerance`, `share` percent of the one that's further from zero, and `noise`
+// scaled to 10 mm from each of the two pathlengths. Joins are judged by that too.
+//
+// A contradicted value stays in the spectrum, so look at `contradictions` as well as
+// `rejected_joins`.
+export fn check_folder(
+  folder: Str,
+  limit: LinearLimit,
+  tolerance: Tolerance,
+  share: Share,
+  noise: Noise,
+  baseline_range: BaselineRange?,
+) waits -> CheckedSpectrum fails Problem | BaselineProblem {
+  claim never uses files except [files.read]
+  claim never uses files except [read_scans]
+  claim read_scans.calls.size <= 1
+
+  claim if fails Problem(problem) {
+    if problem is :no_common_wavelength {
+      any read_scans(_) returned scans {
+        every wavelength: Wavelength { not is_common(scans, wavelength) }
+      }
+    } else {
+      any read_scans(_) failed cause { cause == problem }
+    }
+  }
+
+  claim if fails BaselineProblem(problem) {
+    baseline_range is some(range) and any read_scans(_) returned scans {
+      find_baselines(scans, limit, range) fails cause and cause == problem
+    }
+  }
+
+  claim if succeeds {
+    any read_scans(_) returned scans {
+      if baseline_range is some(range) {
+        find_baselines(scans, limit, range) returns baselines
+          and identical(result, check(scans, limit, Comparison {
+            tolerance,
+            share,
+            noise,
+            baselines,
+          }))
+      } else {
+        identical(result, check(scans, limit, Comparison { tolerance, share, noise }))
+      }
+    }
+  }
+
+  claim if succeeds { result.segments.any(segment => not segment.is_empty()) }
+
+  scans = read_scans(grants.readable(system.any_path(folder)))
+  if common_wavelengths(scans).is_empty() { fail Problem.no_common_wavelength }
+
+  var comparison = Comparison { tolerance, share, noise }
+  if baseline_range is some(range) { comparison.baselines = find_baselines(scans, limit, range) }
+  check(scans, limit, comparison)
 }

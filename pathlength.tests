@@ -162,3 +162,11 @@ test "a problem says which files are at fault" {
   expect "{Problem.repeated_pathlength(50, "a.scan", "b.scan")}"
     == "a.scan and b.scan are both scans at 50 µm"
 }
+
+test "a checked run reports a problem with the folder before one with the range" {
+  Fs.write_file("apart/a.scan", "pathlength_um 500\n250 1\nend\n")
+  Fs.write_file("apart/b.scan", "pathlength_um 200\n260 1\nend\n")
+  range: BaselineRange? = each(none, BaselineRange { from: 330, to: 340 })
+  expect check_folder("apart", 1.5, 0, 3, 0, range) fails Problem.no_common_wavelength
+  expect check_folder("nowhere", 1.5, 0, 3, 0, range) fails Problem.unreadable_folder(:missing)
+}
