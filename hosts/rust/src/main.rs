@@ -3,11 +3,27 @@
 use std::error::Error;
 use std::io::{self, BufWriter, Write};
 use std::process::ExitCode;
+use std::str::FromStr;
 
-use stet_pathlength::{normalize_folder, stet, Absorbance, Mismatch, RejectedJoin, Spectrum};
+use stet_pathlength::{
+    check_folder, normalize_folder, stet, Absorbance, BaselineRange, CheckedSpectrum, CheckedValue,
+    Mismatch, Percent, RejectedJoin, Spectrum, Summary, Verdict,
+};
 
-/// The exit code when a spectrum was printed, but in more than one segment.
-const JOIN_REJECTED: u8 = 2;
+const USAGE: &str =
+    "usage: normalize-scans FOLDER LIMIT TOLERANCE [--check SHARE NOISE [--baseline FROM TO]]";
+
+const COLUMNS: &str = "segment,wavelength_nm,pathlength_um,absorbance_10mm";
+
+/// The exit code when a spectrum was printed, but a join was refused or a value contradicted.
+const DISAGREEMENT: u8 = 2;
+
+/// What a checked run takes, beyond what a plain one does.
+struct Check {
+    share: Percent,
+    noise: Absorbance,
+    range: Option<BaselineRange>,
+}
 
 fn main() -> ExitCode {
     stet::block_on(run()).unwrap_or_else(|error| {
@@ -22,36 +38,107 @@ async fn run() -> Result<ExitCode, Box<dyn Error>> {
         .skip(1)
         .map(|arg| arg.into_string().map_err(|arg| format!("{arg:?} isn't UTF-8")))
         .collect::<Result<Vec<_>, _>>()?;
-    let [folder, limit, tolerance] = args.as_slice() else {
-        return Err("usage: normalize-scans FOLDER LIMIT TOLERANCE".into());
-    };
-    let limit = parse_absorbance("limit", limit)?;
-    let tolerance = parse_absorbance("tolerance", tolerance)?;
+    let args: Vec<&str> = args.iter().map(String::as_str).collect();
+    let [folder, limit, tolerance, ref options @ ..] = args[..] else { return Err(USAGE.into()) };
+    let check = parse_check(options)?;
+    let limit = parse_number("limit", limit, "0.1", 6)?;
+    let tolerance = parse_number("tolerance", tolerance, "0.1", 6)?;
 
-    let spectrum = normalize_folder(folder, limit, tolerance).await?;
-
-    // These come first, so that they're seen even if the output is cut short.
-    for join in &spectrum.rejected_joins {
-        writeln!(io::stderr(), "{}", describe(join))?;
+    let out = BufWriter::new(io::stdout().lock());
+    match check {
+        None => {
+            let spectrum = normalize_folder(folder, limit, tolerance).await?;
+            let code = report(&spectrum.rejected_joins, &[])?;
+            write_csv(&spectrum, out)?;
+            Ok(code)
+        }
+        Some(Check { share, noise, range }) => {
+            let spectrum =
+                check_folder(folder, limit, tolerance, share, noise, range.as_ref()).await?;
+            let code = report(&spectrum.rejected_joins, &spectrum.contradictions)?;
+            write_checked_csv(&spectrum, out)?;
+            Ok(code)
+        }
     }
-    write_csv(&spectrum, BufWriter::new(io::stdout().lock()))?;
-
-    Ok(if spectrum.rejected_joins.is_empty() { ExitCode::SUCCESS } else { JOIN_REJECTED.into() })
 }
 
-fn parse_absorbance(name: &str, text: &str) -> Result<Absorbance, String> {
-    text.parse()
-        .map_err(|_| format!("the {name} has to be a number like 0.1, with at most 6 places"))
+/// Reads what follows the three arguments. Returns `None` for a plain run.
+fn parse_check(options: &[&str]) -> Result<Option<Check>, String> {
+    let (share, noise, ends) = match *options {
+        [] => return Ok(None),
+        ["--check", share, noise] => (share, noise, None),
+        ["--check", share, noise, "--baseline", from, to] => (share, noise, Some((from, to))),
+        _ => return Err(USAGE.into()),
+    };
+    let share = parse_number("share", share, "3", 2)?;
+    let noise = parse_number("noise", noise, "0.008", 6)?;
+    let range = match ends {
+        Some((from, to)) => Some(BaselineRange {
+            from: parse_number("baseline range's start", from, "330", 3)?,
+            to: parse_number("baseline range's end", to, "350", 3)?,
+        }),
+        None => None,
+    };
+    Ok(Some(Check { share, noise, range }))
+}
+
+fn parse_number<T: FromStr>(name: &str, text: &str, like: &str, places: u8) -> Result<T, String> {
+    text.parse().map_err(|_| {
+        format!("the {name} has to be a number like {like}, with at most {places} places")
+    })
+}
+
+/// Writes a line for each disagreement, and returns the exit code. Call it before writing the
+/// spectrum, so that they're seen even if the output is cut short.
+fn report(joins: &[RejectedJoin], contradictions: &[Summary]) -> io::Result<ExitCode> {
+    for join in joins {
+        writeln!(io::stderr(), "{}", describe(join))?;
+    }
+    for Summary { pathlength, witness, count, lowest, highest } in contradictions {
+        writeln!(
+            io::stderr(),
+            "{witness} µm contradicts {pathlength} µm: {count} from {lowest} to {highest} nm"
+        )?;
+    }
+    let is_clean = joins.is_empty() && contradictions.is_empty();
+    Ok(if is_clean { ExitCode::SUCCESS } else { DISAGREEMENT.into() })
 }
 
 fn write_csv(spectrum: &Spectrum, mut out: impl Write) -> io::Result<()> {
-    writeln!(out, "segment,wavelength_nm,pathlength_um,absorbance_10mm")?;
+    writeln!(out, "{COLUMNS}")?;
     for (number, segment) in (1..).zip(&spectrum.segments) {
         for point in segment {
             write!(out, "{number},{},", point.wavelength)?;
             match &point.choice {
                 Some(choice) => writeln!(out, "{},{}", choice.pathlength, choice.normalized)?,
                 None => writeln!(out, ",")?,
+            }
+        }
+    }
+    out.flush()
+}
+
+fn write_checked_csv(spectrum: &CheckedSpectrum, mut out: impl Write) -> io::Result<()> {
+    writeln!(out, "{COLUMNS},corrected_10mm,verdict,witness_um,witness_10mm")?;
+    for (number, segment) in (1..).zip(&spectrum.segments) {
+        for point in segment {
+            write!(out, "{number},{},", point.wavelength)?;
+            let Some(CheckedValue { choice, corrected, verdict }) = &point.value else {
+                writeln!(out, ",,,,,")?;
+                continue;
+            };
+            write!(out, "{},{},{corrected},", choice.pathlength, choice.normalized)?;
+            match verdict {
+                Verdict::Confirmed { witness, corrected } => {
+                    writeln!(out, "confirmed,{witness},{corrected}")?
+                }
+                Verdict::Contradicted { witness, corrected: Some(corrected) } => {
+                    writeln!(out, "contradicted,{witness},{corrected}")?
+                }
+                Verdict::Contradicted { witness, corrected: None } => {
+                    writeln!(out, "contradicted,{witness},")?
+                }
+                Verdict::Unchecked => writeln!(out, "unchecked,,")?,
             }
         }
     }

@@ -6,6 +6,12 @@ use std::os::fd::OwnedFd;
 use std::os::unix::net::UnixStream;
 use std::process::Command;
 
+const USAGE: &str =
+    "usage: normalize-scans FOLDER LIMIT TOLERANCE [--check SHARE NOISE [--baseline FROM TO]]";
+
+const CHECKED_COLUMNS: &str = "segment,wavelength_nm,pathlength_um,absorbance_10mm,\
+                               corrected_10mm,verdict,witness_um,witness_10mm";
+
 fn tool(args: &[&str]) -> Command {
     let mut command = Command::new(env!("CARGO_BIN_EXE_normalize-scans"));
     command.current_dir(concat!(env!("CARGO_MANIFEST_DIR"), "/../../samples")).args(args);
@@ -17,6 +23,24 @@ fn run(args: &[&str]) -> (i32, String, String) {
     let output = tool(args).output().unwrap();
     let text = |bytes| String::from_utf8(bytes).unwrap();
     (output.status.code().unwrap(), text(output.stdout), text(output.stderr))
+}
+
+/// Runs the tool with a limit of 1.5, a tolerance of 0.1 and then these options.
+fn run_with(folder: &str, options: &str) -> (i32, String, String) {
+    let mut args = vec![folder, "1.5", "0.1"];
+    args.extend(options.split(' '));
+    run(&args)
+}
+
+/// Returns a folder that has a scan of these rows at each pathlength.
+fn write_folder(name: &str, scans: &[(u32, &str)]) -> String {
+    let folder = format!("{}/{name}", env!("CARGO_TARGET_TMPDIR"));
+    fs::create_dir_all(&folder).unwrap();
+    for (pathlength, rows) in scans {
+        let text = format!("pathlength_um {pathlength}\n{rows}\nend");
+        fs::write(format!("{folder}/{pathlength}.scan"), text).unwrap();
+    }
+    folder
 }
 
 fn unwritable() -> OwnedFd {
@@ -112,7 +136,7 @@ fn a_scan_that_cannot_be_used_is_a_failure_and_prints_no_spectrum() {
 #[test]
 fn a_failure_prints_no_spectrum() {
     for (args, message) in [
-        (&["dna"][..], "usage: normalize-scans FOLDER LIMIT TOLERANCE"),
+        (&["dna"][..], USAGE),
         (&["dna", "NaN", "0.1"], "the limit has to be a number like 0.1, with at most 6 places"),
         (&["dna", "1.5", "5%"], "the tolerance has to be a number like 0.1, with at most 6 places"),
         (&["nowhere", "1.5", "0.1"], "can't list the folder: no such file or folder"),
@@ -120,4 +144,120 @@ fn a_failure_prints_no_spectrum() {
     ] {
         assert_eq!(run(args), (1, "".into(), format!("{message}\n")));
     }
+}
+
+#[test]
+fn a_checked_run_prints_corrected_values_and_verdicts() {
+    let csv = format!(
+        "{CHECKED_COLUMNS}
+1,250.000,1000,12.500000,12.000000,confirmed,200,12.000000
+1,260.000,200,29.500000,30.000000,unchecked,,
+1,270.000,1000,10.500000,10.000000,confirmed,200,10.000000
+1,330.000,1000,0.400000,-0.100000,confirmed,200,0.000000
+1,340.000,1000,0.600000,0.100000,confirmed,200,0.000000
+"
+    );
+    assert_eq!(run_with("drift", "--check 0 0 --baseline 330 340"), (0, csv, "".into()));
+}
+
+#[test]
+fn summaries_follow_the_rejected_joins() {
+    let (code, csv, errors) = run_with("drift", "--check 0 0");
+    let segments: String = csv.lines().skip(1).map(|row| &row[..1]).collect();
+    assert_eq!((code, segments.as_str()), (2, "12333"));
+    assert_eq!(
+        errors,
+        "didn't join 1000 µm at 250.000 nm to 200 µm at 260.000 nm: \
+         they give 0.600000 and -0.500000 at 340.000 nm\n\
+         didn't join 200 µm at 260.000 nm to 1000 µm at 270.000 nm: \
+         they give -0.500000 and 0.600000 at 340.000 nm\n\
+         200 µm contradicts 1000 µm: 4 from 250.000 to 340.000 nm\n"
+    );
+}
+
+#[test]
+fn a_contradiction_alone_changes_the_exit_code() {
+    let folder = write_folder(
+        "contradicted",
+        &[
+            (1000, "250 1.2\n260 1.4\n270 1.4\n280 1.6"),
+            (200, "250 0.24\n260 0.6\n270 1.5\n280 1.6"),
+            (50, "250 0.06\n260 0.07\n270 0.07\n280 1.5"),
+        ],
+    );
+    let csv = format!(
+        "{CHECKED_COLUMNS}
+1,250.000,1000,12.000000,12.000000,confirmed,200,12.000000
+1,260.000,1000,14.000000,14.000000,contradicted,200,30.000000
+1,270.000,1000,14.000000,14.000000,contradicted,200,
+1,280.000,,,,,,
+"
+    );
+    let summary = "200 µm contradicts 1000 µm: 2 from 260.000 to 270.000 nm\n";
+    assert_eq!(run_with(&folder, "--check 3 0.008"), (2, csv, summary.into()));
+}
+
+#[test]
+fn a_rejected_join_alone_changes_a_checked_runs_exit_code() {
+    // 200 µm confirms 1000 µm, but the switch is to 50 µm.
+    let folder = write_folder(
+        "cut",
+        &[(1000, "250 1\n260 3"), (200, "250 0.2\n260 2"), (50, "250 0.06\n260 0.5")],
+    );
+    let (code, _, errors) = run_with(&folder, "--check 0 0");
+    let report = "didn't join 1000 µm at 250.000 nm to 50 µm at 260.000 nm: \
+                  they give 10.000000 and 12.000000 at 250.000 nm\n";
+    assert_eq!((code, errors.as_str()), (2, report));
+}
+
+#[test]
+fn the_share_and_the_noise_are_used_to_their_last_places() {
+    let folder = write_folder("on-the-allowance", &[(1000, "260 0.9"), (200, "260 0.2")]);
+    let summary = "200 µm contradicts 1000 µm: 1 from 260.000 to 260.000 nm\n";
+    for (options, expected) in [
+        ("--check 3 0.01", (0, "")),
+        ("--check 100 1", (0, "")),
+        ("--check 2.99 0.01", (2, summary)),
+        ("--check 3 0.009999", (2, summary)),
+    ] {
+        let (code, _, errors) = run_with(&folder, options);
+        assert_eq!((code, errors.as_str()), expected);
+    }
+}
+
+#[test]
+fn a_checked_run_that_fails_prints_no_spectrum() {
+    for (options, message) in [
+        ("--check 0 0 --baseline 260 340", "1000 µm is at or over the limit at 260.000 nm"),
+        ("--check 0 0 --baseline 331 339", "the baseline range has no wavelength"),
+        ("--check 0 0 --baseline 340 330", "a baseline range can't be reversed"),
+        ("--check 0 0 --baseline 0 330", "it isn't a Wavelength"),
+        ("--check 0 0 --baseline 330 340.0001", "the baseline range's end has to be a number"),
+        ("--check 100.01 0", "it isn't a Share"),
+        ("--check -0.01 0", "it isn't a Share"),
+        ("--check 2.999 0", "the share has to be a number like 3, with at most 2 places"),
+        ("--check 0 -0.001", "it isn't a Noise"),
+        ("--check 0 1.000001", "it isn't a Noise"),
+        ("--baseline 330 340", USAGE),
+        ("--baseline 330 340 --check 0 0", USAGE),
+        ("--check 0", USAGE),
+        ("--check 0 0 --baseline 330", USAGE),
+        ("--check 0 0 --check 0 0", USAGE),
+        ("--check 0 0 --baseline 330 340 350", USAGE),
+    ] {
+        let (code, csv, errors) = run_with("drift", options);
+        assert_eq!((code, csv.as_str(), errors.lines().count()), (1, "", 1), "{options}");
+        assert!(errors.contains(message), "{options}: {errors}");
+    }
+}
+
+#[test]
+fn output_that_cannot_be_written_hides_no_contradiction() {
+    let args = ["drift", "1.5", "0.1", "--check", "0", "0"];
+    let output = tool(&args).stdout(unwritable()).output().unwrap();
+    let errors = String::from_utf8(output.stderr).unwrap();
+    assert_eq!((output.status.code(), errors.matches("contradicts").count()), (Some(1), 1));
+
+    let output = tool(&args).stderr(unwritable()).output().unwrap();
+    assert_eq!((output.status.code(), output.stdout.len()), (Some(1), 0));
 }

@@ -10,7 +10,8 @@ use std::process::Command;
 use std::thread;
 
 use stet_pathlength::{
-    normalize_folder, stet, Absorbance, Defect, Problem, Spectrum, SystemFsError,
+    check_folder, normalize_folder, stet, Absorbance, BaselineRange, Defect, Problem, Spectrum,
+    SystemFsError,
 };
 
 const SCAN: &str = "pathlength_um 200\n260 0.5\nend\n";
@@ -60,6 +61,18 @@ fn a_link_inside_the_folder_is_followed() {
     fs::write(folder.join("raw"), SCAN).unwrap();
     symlink("raw", folder.join("a.scan")).unwrap();
     assert_eq!(first_value(&normalize(&folder).unwrap()), absorbance("25"));
+}
+
+#[test]
+fn a_link_goes_by_its_own_name() {
+    let folder = new_folder("linked-to-hidden");
+    fs::write(folder.join("._raw"), SCAN).unwrap();
+    symlink("._raw", folder.join("a.scan")).unwrap();
+    assert_eq!(first_value(&normalize(&folder).unwrap()), absorbance("25"));
+
+    fs::remove_file(folder.join("._raw")).unwrap();
+    let missing = Problem::UnreadableFile { name: "a.scan".into(), reason: SystemFsError::Missing };
+    assert_eq!(normalize(&folder), Err(missing));
 }
 
 #[test]
@@ -200,4 +213,16 @@ fn a_huge_scan_can_switch_at_every_wavelength() {
     let spectrum = normalize(&folder).unwrap();
     assert_eq!(spectrum.segments.len(), WAVELENGTHS);
     assert_eq!(spectrum.rejected_joins.len(), WAVELENGTHS - 1);
+
+    // With a limit of 1.6 nothing switches, and every reading goes into a baseline.
+    let whole = BaselineRange { from: "200".parse().unwrap(), to: "700".parse().unwrap() };
+    for (limit, range, expected) in
+        [("1.5", None, (WAVELENGTHS, WAVELENGTHS / 2)), ("1.6", Some(&whole), (1, WAVELENGTHS))]
+    {
+        let (folder, zero) = (folder.to_str().unwrap(), absorbance("0"));
+        let call = check_folder(folder, absorbance(limit), zero, "3".parse().unwrap(), zero, range);
+        let checked = stet::block_on(call).unwrap();
+        let [summary] = checked.contradictions.as_slice() else { panic!("expected one summary") };
+        assert_eq!((checked.segments.len(), summary.count), expected);
+    }
 }
