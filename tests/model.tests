@@ -3,8 +3,10 @@
 
 import random
 import system { FakeDisk }
-import ../pathlength { normalize_folder }
-import ../src/scans { Absorbance }
+import ../pathlength { check_folder, normalize_folder }
+import ../src/baseline { BaselineRange }
+import ../src/checked { CheckedSpectrum }
+import ../src/scans { Absorbance, Percent, Wavelength }
 import ../src/spectrum { Spectrum }
 
 with Fs, Disk, FileInfo, FileControl = FakeDisk.new()
@@ -179,4 +181,201 @@ test "three scans with any of three wavelengths each give the model's answer" {
   }
 
   compare_with_model(scans, edit rng)
+}
+
+// A checked run's options, and its model. Corrected values are whole millionths, the share is in
+// hundredths of a percent, and the range is of positions in a scan.
+data ModelCheck { share: Int, noise: Int, range: (Int, Int)? }
+
+// Makes up a drop whose scans have drifted, and which hardly absorbs at its last three wavelengths.
+fn random_drifting_drop(edit rng: random.Rng) -> List<ModelScan> {
+  var scans = random_drop(edit rng)
+  for edit scan in scans {
+    drift = rng.below(2) * (rng.below(21) - 10)
+    for i in 0..wavelength_count {
+      reading = scan.readings[i] else continue
+      scan.readings[i] = drift + if i >= wavelength_count - 3 { rng.below(3) } else { reading }
+    }
+  }
+
+  scans
+}
+
+fn random_check(edit rng: random.Rng) -> ModelCheck {
+  from = wavelength_count - 1 - rng.below(5)
+  ModelCheck {
+    share: [0, 1, 300, 10_000][rng.below(4)],
+    noise: [0, 0, 1, 8][rng.below(4)],
+    range: if rng.below(3) == 0 { none } else { (from, from + rng.below(4)) },
+  }
+}
+
+fn ModelCheck.run(self) -> CheckedSpectrum {
+  range =
+    @range.map(((from, to)) => BaselineRange { from: Wavelength(from + 1), to: Wavelength(to + 1) })
+  check_folder("drop", 1.5, 0.1, Percent.units(@share), thousandths(@noise), range)
+}
+
+fn ModelCheck.baseline_positions(self, scans: [ModelScan]) -> List<Int> {
+  (from, to) = @range else return []
+  var positions = List<Int>()
+  for i in 0..wavelength_count {
+    if from <= i <= to and scans.all(scan => scan.readings[i] is not none) { positions.push(i) }
+  }
+
+  positions
+}
+
+fn ModelCheck.baseline_problem(self, scans: [ModelScan]) -> Text? {
+  if @range is none { return none }
+  positions = @baseline_positions(scans)
+  if positions.is_empty() { return "the baseline range has no wavelength" }
+  for scan in scans.sorted_by(scan => -scan.pathlength) {
+    i = positions.first_where(i => scan.value_at(i) is none) else continue
+    return "{scan.pathlength} µm is at or over the limit at {i + 1}.000 nm"
+  }
+
+  none
+}
+
+// The corrected value, if there's a reading and it's under the limit.
+fn ModelCheck.corrected(self, scans: [ModelScan], scan: ModelScan, i: Int) -> Int? {
+  value = try scan.value_at(i)
+  millionths = @baseline_positions(scans).filter_map(at => scan.readings[at]).map(n => n * 1000)
+  baseline = if @range is none { 0 } else { millionths.sum().floor_div(millionths.size) }
+  value * 1000 - baseline * 10_000 / scan.pathlength
+}
+
+// How far the difference is over the allowance, in ten-thousandths of a millionth.
+fn ModelCheck.excess(self, scans: [ModelScan], a: ModelScan, b: ModelScan, i: Int) -> Int? {
+  (x, y) = (try @corrected(scans, a, i), try @corrected(scans, b, i))
+  noise = @noise * 10_000 / a.pathlength + @noise * 10_000 / b.pathlength
+  ((x - y).abs() - (tolerance + noise) * 1000) * 10_000 - @share * max(x.abs(), y.abs())
+}
+
+fn ModelCheck.refusal(self, scans: [ModelScan], a: ModelScan, b: ModelScan) -> Text? {
+  excesses = List.filled_by(wavelength_count, i => @excess(scans, a, b, i))
+  worst = excesses.filter_map(excess => excess).max() else return "no overlap"
+  if worst <= 0 { return none }
+  i = excesses.find(worst) else panic("it's the maximum")
+  "{cell(@corrected(scans, a, i))} and {cell(@corrected(scans, b, i))} at {i + 1}.000 nm"
+}
+
+fn cell(millionths: Int?) -> Text { millionths.map(count => "{count}") else "nothing" }
+
+// Returns a line for each wavelength, each join that's refused, and each summary.
+fn ModelCheck.expected_lines(self, scans: [ModelScan]) -> List<Text> {
+  descending = scans.sorted_by(scan => -scan.pathlength)
+  var lines = List<Text>(), previous: Int? = none
+  var contradicted = descending.map(_ => List<Int>())
+  for i in 0..wavelength_count {
+    if scans.any(scan => scan.readings[i] is none) { continue }
+
+    at = descending.find_where(scan => scan.value_at(i) is not none) else {
+      lines.push("{i + 1}.000 nm")
+      continue
+    }
+
+    chosen = descending[at]
+    if previous is some(before) and @refusal(scans, descending[before], chosen) is some(why) {
+      lines.push("cut from {descending[before].pathlength} to {chosen.pathlength}: {why}")
+    }
+
+    var verdict = "unchecked"
+    if descending.get(at + 1) is some(witness) {
+      agrees = @excess(scans, chosen, witness, i) is some(excess) and excess <= 0
+      if not agrees { contradicted[at].push(i + 1) }
+      verdict = if agrees { "confirmed" } else { "contradicted" }
+      verdict.add(" by {witness.pathlength}, with {cell(@corrected(scans, witness, i))}")
+    }
+
+    value = cell(@corrected(scans, chosen, i))
+    lines.push("{i + 1}.000 nm: {value} from {chosen.pathlength}, {verdict}")
+    previous = at
+  }
+
+  for at, found in contradicted {
+    if found.is_empty() { continue }
+    pair = "{descending[at + 1].pathlength} contradicts {descending[at].pathlength}"
+    lines.push("{pair}: {found.size} from {found[0]}.000 to {found[found.size - 1]}.000")
+  }
+
+  lines
+}
+
+// These lines have everything but the readings and the uncorrected values.
+fn checked_lines_of(spectrum: CheckedSpectrum) -> List<Text> {
+  var lines = List<Text>()
+  for i, segment in spectrum.segments {
+    for point in segment {
+      value = point.value else {
+        lines.push("{point.wavelength} nm")
+        continue
+      }
+
+      verdict = match value.verdict {
+        :confirmed(witness, other) => "confirmed by {witness}, with {other.units}"
+        :contradicted(witness, other) => "contradicted by {witness}, with {cell(other?.units)}"
+        :unchecked => "unchecked"
+      }
+
+      source = value.choice.pathlength
+      lines.push("{point.wavelength} nm: {value.corrected.units} from {source}, {verdict}")
+    }
+
+    if spectrum.rejected_joins.get(i) is some(join) {
+      why = match join.mismatch {
+        :no_overlap => "no overlap"
+        :disagreement(at, before, after) => "{before.units} and {after.units} at {at} nm"
+      }
+
+      lines.push("cut from {join.before.pathlength} to {join.after.pathlength}: {why}")
+    }
+  }
+
+  lines + spectrum.contradictions.map(it => {
+    "{it.witness} contradicts {it.pathlength}: {it.count} from {it.lowest} to {it.highest}"
+  })
+}
+
+test "a checked run gives the model's answer, and a plain run's values" (seed: Int) {
+  var rng = random.new(seed)
+  scans = random_drifting_drop(edit rng)
+  check = random_check(edit rng)
+  write_drop(scans, edit rng)
+
+  var problems = expected_problems(scans)
+  if problems.is_empty() and check.baseline_problem(scans) is some(why) { problems.push(why) }
+  spectrum = check.run() catch problem {
+    expect problems.any(start => "{problem}".starts_with(start))
+    return
+  }
+
+  expect problems.is_empty()
+  expect checked_lines_of(spectrum) == check.expected_lines(scans)
+
+  plain = normalize_folder("drop", 1.5, 0.1).segments.flat_map(segment => segment)
+  checked = spectrum.segments.flat_map(segment => segment)
+  expect checked.map(point => (point.wavelength, point.value?.choice))
+    == plain.map(point => (point.wavelength, point.choice))
+}
+
+test "with a range, moving a whole scan changes no corrected value, verdict or join" (seed: Int) {
+  var rng = random.new(seed)
+  var scans = random_drifting_drop(edit rng)
+  check = ModelCheck { ..random_check(edit rng), range: (wavelength_count - 3, wavelength_count) }
+  write_drop(scans, edit rng)
+  before = checked_lines_of(check.run()) catch problem { ["{problem}"] }
+
+  // The scan moves as far as it can each way, with no reading crossing the limit or reaching -1.
+  edit scan = scans[rng.below(scans.size)]
+  readings = scan.readings.filter_map(reading => reading)
+  down = readings.map(n => n - if n < limit { -999 } else { limit }).min() else return
+  up = readings.filter(n => n < limit).map(n => limit - 1 - n).min() else 1000
+  amount = each(-down, up, rng.below(down + up + 1) - down)
+  scan.readings = scan.readings.map(reading => reading.map(n => n + amount))
+
+  write_drop(scans, edit rng)
+  after = checked_lines_of(check.run()) catch problem { ["{problem}"] }
+  expect after == before
 }
