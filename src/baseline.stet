@@ -55,13 +55,27 @@ pub fn find_baselines(scans: Scans, limit: LinearLimit, range: BaselineRange) ->
   if wavelengths.is_empty() { fail BaselineProblem.no_wavelength }
 
   var baselines: Baselines = Map()
-  for pathlength in longest_first(scans) {
+  pathlengths = longest_first(scans)
+  for at, pathlength in pathlengths {
+    invariant every done in pathlengths[..at] {
+      baselines.get(done) is some(baseline) and is_mean(baseline, scans[done], wavelengths)
+    }
+
+    invariant every done in pathlengths[..at] {
+      every wavelength in wavelengths { is_linear(scans[done], wavelength, limit) }
+    }
+
     scan = scans[pathlength]
     if wavelengths.first_where(wavelength => scan[wavelength] >= limit) is some(wavelength) {
       fail BaselineProblem.over_limit(pathlength, wavelength)
     }
 
     baselines[pathlength] = mean(scan, wavelengths)
+  }
+
+  prove every pathlength, scan in scans {
+    pathlengths.has(pathlength)
+      and every wavelength in wavelengths { is_linear(scan, wavelength, limit) }
   }
 
   baselines
@@ -98,6 +112,7 @@ spec fn is_for_baseline(scans: Scans, range: BaselineRange, wavelength: Waveleng
 
 // Whether `baseline` is the mean of the readings at these wavelengths, rounded down to a millionth.
 spec fn is_mean(baseline: Reading, scan: Scan, wavelengths: [Wavelength]) -> Bool {
+  opaque
   total = wavelengths.sum(wavelength => (scan.get(wavelength) else 0).units)
   baseline.units * wavelengths.size <= total < (baseline.units + 1) * wavelengths.size
 }

@@ -60,8 +60,28 @@ pub fn check(scans: Scans, limit: LinearLimit, comparison: Comparison) -> Checke
   claim are_right_summaries(result.contradictions, points, scans)
 
   Spectrum { segments, rejected_joins } = normalize(scans, limit, comparison)
+  prove every segment in segments {
+    every point in segment { segments.flat_map(part => part).has(point) }
+  }
+
+  prove every segment in segments {
+    every point in segment {
+      if point.choice is some(choice) { scans.has(choice.pathlength) }
+    }
+  }
+
   checked =
     segments.map(segment => segment.map(point => check_point(point, scans, limit, comparison)))
+
+  prove every i, segment in checked {
+    every j, point in segment {
+      is_rightly_checked(point, segments[i][j], scans, limit, comparison)
+    }
+  }
+
+  prove every segment in checked {
+    every point in segment { names_its_witness(point, scans) }
+  }
 
   contradictions = summarize(checked.flat_map(segment => segment), scans)
   CheckedSpectrum { segments: checked, rejected_joins, contradictions }
@@ -87,8 +107,20 @@ fn check_point(
 }
 
 fn summarize(points: [CheckedPoint], scans: Scans) -> List<Summary> {
+  proved require every point in points { names_its_witness(point, scans) }
+
+  claim are_right_summaries(result, points, scans)
+
   var summaries = Map<Micrometres, Summary>()
-  for point in points {
+  for at, point in points {
+    invariant every pathlength: Micrometres {
+      if summaries.get(pathlength) is some(summary) {
+        summary.pathlength == pathlength and is_true_summary(summary, points[..at], scans)
+      } else {
+        every done in points[..at] { not is_contradicted(done, pathlength) }
+      }
+    }
+
     value = point.value else continue
     :contradicted(witness, _) = value.verdict else continue
 
@@ -102,10 +134,26 @@ fn summarize(points: [CheckedPoint], scans: Scans) -> List<Summary> {
     })
 
     summary.count += 1
-    summary.highest = wavelength
+    summary.lowest = min(summary.lowest, wavelength)
+    summary.highest = max(summary.highest, wavelength)
   }
 
-  longest_first(scans).filter_map(pathlength => summaries.get(pathlength))
+  pathlengths = longest_first(scans).filter(pathlength => summaries.has(pathlength))
+  prove every i in 1..pathlengths.size { pathlengths[i - 1] > pathlengths[i] }
+  prove every pathlength, _ in summaries { pathlengths.has(pathlength) }
+  ordered = pathlengths.map(pathlength => summaries[pathlength])
+  prove every i, pathlength in pathlengths { ordered[i].pathlength == pathlength }
+  prove every pathlength in pathlengths {
+    any summary in ordered { summary.pathlength == pathlength }
+  }
+
+  ordered
+}
+
+spec fn names_its_witness(point: CheckedPoint, scans: Scans) -> Bool {
+  if point.value is some(value) and value.verdict is :contradicted(witness, _) {
+    scans.has(value.choice.pathlength) and is_witness(witness, scans, value.choice.pathlength)
+  }
 }
 
 // Whether `point` is `plain`, with the right corrected value and verdict if it has a value.
