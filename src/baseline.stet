@@ -81,7 +81,7 @@ pub fn find_baselines(scans: Scans, limit: LinearLimit, range: BaselineRange) ->
   baselines
 }
 
-fn baseline_wavelengths(scans: Scans, range: BaselineRange) -> List<Wavelength> {
+pub fn baseline_wavelengths(scans: Scans, range: BaselineRange) -> List<Wavelength> {
   require not scans.is_empty()
 
   claim every wavelength: Wavelength {
@@ -111,7 +111,7 @@ spec fn is_for_baseline(scans: Scans, range: BaselineRange, wavelength: Waveleng
 }
 
 // Whether `baseline` is the mean of the readings at these wavelengths, rounded down to a millionth.
-spec fn is_mean(baseline: Reading, scan: Scan, wavelengths: [Wavelength]) -> Bool {
+pub spec fn is_mean(baseline: Reading, scan: Scan, wavelengths: [Wavelength]) -> Bool {
   opaque
   total = wavelengths.sum(wavelength => (scan.get(wavelength) else 0).units)
   baseline.units * wavelengths.size <= total < (baseline.units + 1) * wavelengths.size

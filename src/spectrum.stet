@@ -44,9 +44,17 @@ pub fn normalize(scans: Scans, limit: LinearLimit, comparison: Comparison) -> Sp
 
   claim is_stitched_right(result, scans, limit, comparison)
 
-  chosen = common_wavelengths(scans)
+  // The comparison only decides where the cuts are.
+  claim points == choose_all(scans, limit)
+
+  stitch(choose_all(scans, limit), scans, limit, comparison)
+}
+
+fn choose_all(scans: Scans, limit: LinearLimit) -> List<Point> {
+  require not scans.is_empty()
+
+  common_wavelengths(scans)
     .map(wavelength => Point { wavelength, choice: choose(scans, wavelength, limit) })
-  stitch(chosen, scans, limit, comparison)
 }
 
 fn stitch(points: [Point], scans: Scans, limit: LinearLimit, comparison: Comparison) -> Spectrum {
