@@ -9,7 +9,7 @@ import ./src/scans {
   Absorbance, LinearLimit, Micrometres, Reading, Scan, Scans, Tolerance, Wavelength, is_common,
 }
 import ./src/spectrum { Point, normalize }
-import ./src/verdict { judge }
+import ./src/verdict { is_witness, judge }
 
 // A checked run has a plain run's wavelengths, pathlengths and uncorrected values, wherever each of
 // them is cut.
@@ -110,4 +110,236 @@ proof fn rounding_adds_at_most_two(
   prove max((p * b).abs(), (q * a).abs()) <= (larger + 1) * a * b
   prove share * max((p * b).abs(), (q * a).abs()) <= share * (larger + 1) * a * b
   prove share * a * b <= 10_000 * a * b
+}
+
+// With a baseline range, adding an amount to every reading of a scan changes no corrected value,
+// verdict or judgment of a join, so long as no reading crosses the limit.
+pub proof fn drift_changes_nothing(
+  scans: Scans,
+  moved: Scans,
+  amounts: Map<Micrometres, Absorbance>,
+  limit: LinearLimit,
+  range: BaselineRange,
+  first: Comparison,
+  second: Comparison,
+) {
+  require not scans.is_empty(), not moved.is_empty(), is_moved(scans, moved, amounts, limit)
+  require find_baselines(scans, limit, range) returns found and identical(found, first.baselines)
+  require find_baselines(moved, limit, range) returns found and identical(found, second.baselines)
+  require identical(second, Comparison { ..first, baselines: second.baselines })
+
+  claim every at: Wavelength {
+    if is_common(scans, at) { has_same_value(scans, first, moved, second, limit, at) }
+  }
+
+  claim every a, _ in scans {
+    every b, _ in scans {
+      find_mismatch(scans, a, b, limit, first) == find_mismatch(moved, a, b, limit, second)
+    }
+  }
+
+  wavelengths = baseline_wavelengths(scans, range)
+  prove every at: Wavelength { is_common(scans, at) == is_common(moved, at) } by {
+    same_common(scans, moved, limit, at)
+  }
+
+  same_members_sorted(wavelengths, baseline_wavelengths(moved, range), (x, y) => x < y)
+  prove every pathlength, scan in scans {
+    baseline_of(second, pathlength).units
+      == baseline_of(first, pathlength).units + amounts[pathlength].units
+  } by {
+    a_mean_moves(
+      scan,
+      baseline_of(first, pathlength),
+      moved[pathlength],
+      baseline_of(second, pathlength),
+      amounts[pathlength].units,
+      wavelengths,
+    )
+  }
+
+  prove are_alike(scans, first, moved, second, limit)
+  prove every at: Wavelength {
+    if is_common(scans, at) { has_same_value(scans, first, moved, second, limit, at) }
+  } by {
+    if is_common(scans, at) { alike_values(scans, first, moved, second, limit, at) }
+  }
+
+  prove every a, _ in scans {
+    every b, _ in scans {
+      find_mismatch(scans, a, b, limit, first) == find_mismatch(moved, a, b, limit, second)
+    }
+  } by {
+    alike_joins(scans, first, moved, second, limit, a, b)
+  }
+}
+
+// Whether `moved` is `scans` with each scan's own amount, which may be 0, added to its readings,
+// and no reading has crossed the limit.
+spec fn is_moved(
+  scans: Scans,
+  moved: Scans,
+  amounts: Map<Micrometres, Absorbance>,
+  limit: LinearLimit,
+) -> Bool {
+  have_same_rows(scans, moved, limit) and every pathlength, scan in scans {
+    amounts.get(pathlength) is some(amount)
+      and every at, reading in scan { moved[pathlength][at].units == reading.units + amount.units }
+  }
+}
+
+// Whether they have the same pathlengths and wavelengths, and the same readings are under the
+// limit.
+spec fn have_same_rows(scans: Scans, moved: Scans, limit: LinearLimit) -> Bool {
+  every pathlength: Micrometres { scans.has(pathlength) == moved.has(pathlength) }
+    and every pathlength, scan in scans {
+      every at: Wavelength {
+        scan.has(at) == moved[pathlength].has(at)
+          and is_linear(scan, at, limit) == is_linear(moved[pathlength], at, limit)
+      }
+    }
+}
+
+// Whether two runs see the same readings once baselines are taken off, and allow the same.
+spec fn are_alike(
+  scans: Scans,
+  first: Comparison,
+  moved: Scans,
+  second: Comparison,
+  limit: LinearLimit,
+) -> Bool {
+  (first.tolerance, first.share, first.noise) == (second.tolerance, second.share, second.noise)
+    and have_same_rows(scans, moved, limit)
+    and every pathlength, scan in scans {
+      every at, reading in scan {
+        reading.units - baseline_of(first, pathlength).units
+          == moved[pathlength][at].units - baseline_of(second, pathlength).units
+      }
+    }
+}
+
+proof fn same_common(scans: Scans, moved: Scans, limit: LinearLimit, at: Wavelength) {
+  require have_same_rows(scans, moved, limit)
+
+  claim is_common(scans, at) == is_common(moved, at)
+
+  prove every pathlength, scan in moved {
+    scans.has(pathlength) and scans[pathlength].has(at) == scan.has(at)
+  }
+
+  prove every pathlength, scan in scans {
+    moved.has(pathlength) and moved[pathlength].has(at) == scan.has(at)
+  }
+}
+
+proof fn alike_readings(
+  scans: Scans,
+  first: Comparison,
+  moved: Scans,
+  second: Comparison,
+  limit: LinearLimit,
+  a: Micrometres,
+  b: Micrometres,
+  at: Wavelength,
+) {
+  require are_alike(scans, first, moved, second, limit)
+  require scans.has(a), scans.has(b), scans[a].has(at), scans[b].has(at)
+
+  claim moved.has(a), moved.has(b), moved[a].has(at), moved[b].has(at)
+  claim (scans[a][at] < limit) == (moved[a][at] < limit),
+    (scans[b][at] < limit) == (moved[b][at] < limit)
+  claim first.correct(scans[a][at], a) == second.correct(moved[a][at], a)
+  claim first.correct(scans[b][at], b) == second.correct(moved[b][at], b)
+  claim exact_excess(first, scans[a][at], a, scans[b][at], b)
+    == exact_excess(second, moved[a][at], a, moved[b][at], b)
+}
+
+proof fn a_mean_moves(
+  scan: Scan,
+  baseline: Reading,
+  moved: Scan,
+  moved_baseline: Reading,
+  amount: Int,
+  wavelengths: [Wavelength],
+) {
+  require is_mean(baseline, scan, wavelengths), is_mean(moved_baseline, moved, wavelengths)
+  require every at in wavelengths {
+    scan.has(at) and moved.has(at) and moved[at].units == scan[at].units + amount
+  }
+
+  claim moved_baseline.units == baseline.units + amount
+
+  prove wavelengths.sum(at => (moved.get(at) else 0).units)
+    == wavelengths.sum(at => (scan.get(at) else 0).units) + amount * wavelengths.size
+}
+
+proof fn alike_values(
+  scans: Scans,
+  first: Comparison,
+  moved: Scans,
+  second: Comparison,
+  limit: LinearLimit,
+  at: Wavelength,
+) {
+  require are_alike(scans, first, moved, second, limit), is_common(scans, at)
+
+  claim has_same_value(scans, first, moved, second, limit, at)
+
+  same_common(scans, moved, limit, at)
+  x = choose(scans, at, limit) else return
+  y = choose(moved, at, limit) else return
+  prove x.pathlength == y.pathlength
+  if judge(scans, at, x, limit, first) is :confirmed(witness, _) | :contradicted(witness, _) {
+    alike_readings(scans, first, moved, second, limit, x.pathlength, witness, at)
+    prove is_witness(witness, moved, y.pathlength)
+    prove judge(moved, at, y, limit, second) is :confirmed(other, _) | :contradicted(other, _)
+      and other == witness
+  }
+}
+
+spec fn has_same_value(
+  scans: Scans,
+  first: Comparison,
+  moved: Scans,
+  second: Comparison,
+  limit: LinearLimit,
+  at: Wavelength,
+) -> Bool {
+  if not (is_common(scans, at) and is_common(moved, at)) { return false }
+  x = choose(scans, at, limit) else return choose(moved, at, limit) is none
+  y = choose(moved, at, limit) else return false
+  x.pathlength == y.pathlength
+    and first.correct(x.reading, x.pathlength) == second.correct(y.reading, y.pathlength)
+    and judge(scans, at, x, limit, first) == judge(moved, at, y, limit, second)
+}
+
+proof fn alike_joins(
+  scans: Scans,
+  first: Comparison,
+  moved: Scans,
+  second: Comparison,
+  limit: LinearLimit,
+  a: Micrometres,
+  b: Micrometres,
+) {
+  require are_alike(scans, first, moved, second, limit), scans.has(a), scans.has(b)
+
+  claim find_mismatch(scans, a, b, limit, first) == find_mismatch(moved, a, b, limit, second)
+
+  prove every at, reading in scans[a] {
+    if scans[b].has(at) {
+      exact_excess(first, reading, a, scans[b][at], b)
+        == exact_excess(second, moved[a][at], a, moved[b][at], b)
+    }
+  }
+
+  prove agree(scans, a, b, limit, first) == agree(moved, a, b, limit, second)
+
+  if find_mismatch(scans, a, b, limit, first) is some(:disagreement(at, _, _)) {
+    alike_readings(scans, first, moved, second, limit, a, b, at)
+  }
+
+  if find_mismatch(moved, a, b, limit, second) is some(:disagreement(at, _, _)) {
+    alike_readings(scans, first, moved, second, limit, a, b, at)
+  }
 }

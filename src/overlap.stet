@@ -29,6 +29,12 @@ pub fn find_mismatch(
     is_right_reason(mismatch, scans, before, after, limit, comparison)
   }
 
+  // A refusal's values are rounded just as the spectrum's are, even on a tie.
+  claim if result is some(:disagreement(at, first, second)) {
+    first == comparison.correct(scans[before][at], before)
+      and second == comparison.correct(scans[after][at], after)
+  }
+
   before_scan = scans[before]
   after_scan = scans[after]
   var worst: Wavelength? = none, worst_excess: i128 = 0

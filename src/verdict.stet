@@ -25,6 +25,11 @@ pub fn judge(
 
   claim is_right_verdict(result, scans, wavelength, choice, limit, comparison)
 
+  // A witness's value is rounded just as the spectrum's are, even on a tie.
+  claim if result is :confirmed(by, value) | :contradicted(by, some(value)) {
+    value == comparison.correct(scans[by][wavelength], by)
+  }
+
   witness = find_witness(scans, choice.pathlength) else return :unchecked
   reading = scans[witness][wavelength]
   if reading >= limit { return :contradicted(witness, none) }
