@@ -46,7 +46,6 @@ proof fn segments_match(checked: [List<CheckedPoint>], segments: [List<Point>]) 
   if not checked.is_empty() {
     last = checked.size - 1
     segments_match(checked[..last], segments[..last])
-    prove checked[last].map(point => plain(point)) == segments[last]
   }
 }
 
@@ -103,13 +102,9 @@ proof fn rounding_adds_at_most_two(
   claim (((x - y).abs() - 2) * 10_000 - share * max(x.abs(), y.abs())) * a * b <= rest * 10_000
 
   larger = max(x.abs(), y.abs())
-  prove 2 * (x * a * b - p * b).abs() <= a * b
   prove 2 * (y * a * b - q * a).abs() <= a * b
   prove (x - y).abs() * a * b <= (p * b - q * a).abs() + a * b
-  prove (x * a * b).abs() <= larger * a * b and (y * a * b).abs() <= larger * a * b
   prove max((p * b).abs(), (q * a).abs()) <= (larger + 1) * a * b
-  prove share * max((p * b).abs(), (q * a).abs()) <= share * (larger + 1) * a * b
-  prove share * a * b <= 10_000 * a * b
 }
 
 // With a baseline range, adding an amount to every reading of a scan changes no corrected value,
@@ -222,14 +217,6 @@ proof fn same_common(scans: Scans, moved: Scans, limit: LinearLimit, at: Wavelen
   require have_same_rows(scans, moved, limit)
 
   claim is_common(scans, at) == is_common(moved, at)
-
-  prove every pathlength, scan in moved {
-    scans.has(pathlength) and scans[pathlength].has(at) == scan.has(at)
-  }
-
-  prove every pathlength, scan in scans {
-    moved.has(pathlength) and moved[pathlength].has(at) == scan.has(at)
-  }
 }
 
 proof fn alike_readings(

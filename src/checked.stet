@@ -50,12 +50,7 @@ pub fn check(scans: Scans, limit: LinearLimit, comparison: Comparison) -> Checke
 
   // Verdicts remove no value, and cut nothing.
   claim result.rejected_joins == plain.rejected_joins
-  claim result.segments.size == plain.segments.size
-  claim every i, segment in result.segments {
-    segment.size == plain.segments[i].size and every j, point in segment {
-      is_rightly_checked(point, plain.segments[i][j], scans, limit, comparison)
-    }
-  }
+  claim are_rightly_checked(result.segments, plain.segments, scans, limit, comparison)
 
   claim are_right_summaries(result.contradictions, points, scans)
 
@@ -64,27 +59,27 @@ pub fn check(scans: Scans, limit: LinearLimit, comparison: Comparison) -> Checke
     every point in segment { segments.flat_map(part => part).has(point) }
   }
 
-  prove every segment in segments {
-    every point in segment {
-      if point.choice is some(choice) { scans.has(choice.pathlength) }
-    }
+  checked = check_segments(segments, scans, limit, comparison)
+  contradictions = summarize(checked.flat_map(segment => segment), scans)
+  CheckedSpectrum { segments: checked, rejected_joins, contradictions }
+}
+
+fn check_segments(
+  segments: [List<Point>],
+  scans: Scans,
+  limit: LinearLimit,
+  comparison: Comparison,
+) -> List<List<CheckedPoint>> {
+  proved require every segment in segments {
+    every point in segment { is_from(point, scans) }
   }
 
-  checked =
-    segments.map(segment => segment.map(point => check_point(point, scans, limit, comparison)))
-
-  prove every i, segment in checked {
-    every j, point in segment {
-      is_rightly_checked(point, segments[i][j], scans, limit, comparison)
-    }
-  }
-
-  prove every segment in checked {
+  claim are_rightly_checked(result, segments, scans, limit, comparison)
+  claim every segment in result {
     every point in segment { names_its_witness(point, scans) }
   }
 
-  contradictions = summarize(checked.flat_map(segment => segment), scans)
-  CheckedSpectrum { segments: checked, rejected_joins, contradictions }
+  segments.map(segment => segment.map(point => check_point(point, scans, limit, comparison)))
 }
 
 fn check_point(
@@ -93,9 +88,10 @@ fn check_point(
   limit: LinearLimit,
   comparison: Comparison,
 ) -> CheckedPoint {
-  proved require is_common(scans, point.wavelength)
+  proved require is_from(point, scans)
 
   claim is_rightly_checked(result, point, scans, limit, comparison)
+  claim names_its_witness(result, scans)
 
   value = point.choice.map(choice => CheckedValue {
     choice,
@@ -140,7 +136,6 @@ fn summarize(points: [CheckedPoint], scans: Scans) -> List<Summary> {
 
   pathlengths = longest_first(scans).filter(pathlength => summaries.has(pathlength))
   prove every i in 1..pathlengths.size { pathlengths[i - 1] > pathlengths[i] }
-  prove every pathlength, _ in summaries { pathlengths.has(pathlength) }
   ordered = pathlengths.map(pathlength => summaries[pathlength])
   prove every i, pathlength in pathlengths { ordered[i].pathlength == pathlength }
   prove every pathlength in pathlengths {
@@ -150,9 +145,28 @@ fn summarize(points: [CheckedPoint], scans: Scans) -> List<Summary> {
   ordered
 }
 
+spec fn is_from(point: Point, scans: Scans) -> Bool {
+  is_common(scans, point.wavelength)
+    and if point.choice is some(choice) { scans.has(choice.pathlength) }
+}
+
 spec fn names_its_witness(point: CheckedPoint, scans: Scans) -> Bool {
   if point.value is some(value) and value.verdict is :contradicted(witness, _) {
     scans.has(value.choice.pathlength) and is_witness(witness, scans, value.choice.pathlength)
+  }
+}
+
+spec fn are_rightly_checked(
+  segments: [List<CheckedPoint>],
+  plain: [List<Point>],
+  scans: Scans,
+  limit: LinearLimit,
+  comparison: Comparison,
+) -> Bool {
+  segments.size == plain.size and every i, segment in segments {
+    segment.size == plain[i].size and every j, point in segment {
+      is_rightly_checked(point, plain[i][j], scans, limit, comparison)
+    }
   }
 }
 
