@@ -8,9 +8,13 @@ your linear limit, and scales that reading to 10 mm. Where the choice switches, 
 pathlengths at every wavelength where both are under the limit. If they differ anywhere by more than
 your tolerance, or can't be compared at all, it cuts the spectrum there and tells you why.
 
-**Set the limit below where your detector levels off.** Pathlengths are compared only where the
-choice switches, so a reading that has levelled off under the limit can go into the spectrum with no
-warning.
+That's a *plain run*. A [checked run](#a-checked-run) also corrects for baseline drift, allows for
+noise and for the size of each value, and gives every value a verdict.
+
+**Set the limit below where your detector levels off.** A plain run compares pathlengths only where
+the choice switches, so a reading that has levelled off under the limit can go into the spectrum with
+no warning. So can one in a checked run, if it's from the shortest pathlength or within the
+allowance.
 
 ## Try it
 Build the crate, and run the small tool in hosts/rust on a sample. Its arguments are the folder, the
@@ -28,6 +32,50 @@ segment,wavelength_nm,pathlength_um,absorbance_10mm
 ```
 With samples/bubble, it prints three segments, reports two rejected joins, and exits with 2. An
 error exits with 1.
+
+## A checked run
+After the three arguments, add `--check SHARE NOISE`, and optionally `--baseline FROM TO`. Start with
+a tolerance of 0, a share of 3, four standard deviations of your instrument's noise, and a baseline
+range of 330 to 350 nm. Here one standard deviation is 0.002.
+
+```sh
+cargo run --quiet --manifest-path hosts/rust/Cargo.toml -- \
+  samples/drift 1.5 0 --check 3 0.008 --baseline 330 350
+```
+```
+segment,wavelength_nm,pathlength_um,absorbance_10mm,corrected_10mm,verdict,witness_um,witness_10mm
+1,250.000,1000,12.500000,12.000000,confirmed,200,12.000000
+1,260.000,200,29.500000,30.000000,unchecked,,
+1,270.000,1000,10.500000,10.000000,confirmed,200,10.000000
+1,330.000,1000,0.400000,-0.100000,confirmed,200,0.000000
+1,340.000,1000,0.600000,0.100000,confirmed,200,0.000000
+```
+A scan's *baseline* is the mean of its readings at the wavelengths in the range that all the scans
+have, with both ends included, rounded down to a millionth. With no range, it's 0. The run fails if
+the range has no such wavelength, or any of those readings is at or over the limit. A *corrected
+value* is (reading − baseline) × 10 mm ÷ pathlength. The limit still applies to readings as measured.
+
+Two pathlengths agree at a wavelength if their corrected values, before rounding, differ by no more
+than the *allowance*. Joins are judged by it too. It's the sum of:
+- the tolerance;
+- the share, a percentage from 0 to 100 with up to 2 decimal places, of whichever corrected value is
+  further from zero;
+- the noise, an absorbance as measured from 0 to 1, × 10 mm ÷ pathlength, once for each of the two.
+
+A value's *witness* is the next shorter pathlength in the folder.
+
+| Verdict | When |
+|-|-|
+| `confirmed` | The witness is under the limit there, and agrees. |
+| `contradicted` | The witness disagrees. Or it's at or over the limit, and then it has no value. |
+| `unchecked` | There's no shorter pathlength. |
+
+A verdict never removes a value or cuts the spectrum. After any refused joins, the error output has
+a line for each pathlength with contradicted values, longest first, and the tool exits with 2 if
+there's either. Without `--baseline`, the run above refuses two joins, and then reports:
+```
+200 µm contradicts 1000 µm: 4 from 250.000 to 340.000 nm
+```
 
 ## Call it from Rust
 Add `stet_pathlength = { path = "dist/rust" }` to your dependencies, with the path to that folder.
@@ -51,12 +99,37 @@ fn main() -> Result<(), Box<dyn std::error::Error>> {
     Ok(())
 }
 ```
+For a checked run, call `check_folder`.
+
+```rust
+use stet_pathlength::{check_folder, stet, BaselineRange};
+
+fn main() -> Result<(), Box<dyn std::error::Error>> {
+    let (limit, tolerance) = ("1.5".parse()?, "0".parse()?);
+    let (share, noise) = ("3".parse()?, "0.008".parse()?);
+    let range = BaselineRange { from: "330".parse()?, to: "350".parse()? };
+    let call = check_folder("samples/drift", limit, tolerance, share, noise, Some(&range));
+    let spectrum = stet::block_on(call)?;
+    if !spectrum.rejected_joins.is_empty() || !spectrum.contradictions.is_empty() {
+        return Err("the pathlengths disagree".into());
+    }
+
+    for point in spectrum.segments.concat() {
+        match point.value {
+            Some(it) => println!("{} nm: {}, {:?}", point.wavelength, it.corrected, it.verdict),
+            None => println!("{} nm: over the limit at every pathlength", point.wavelength),
+        }
+    }
+    Ok(())
+}
+```
 - The limit has to be over 0, and the tolerance can't be negative.
 - Numbers are exact decimals. `units()` gives an absorbance in millionths, and a wavelength in
   thousandths of a nanometre.
 - If the scans can't be read, the call fails with a `Problem` that says where and why. It also fails
   if a scan has no rows, or no wavelength is in all the scans. A wavelength that they all have is a
-  success even if it has no value.
+  success even if it has no value. A checked run fails with a `CheckFolderFailure`, which holds a
+  `Problem` or a `BaselineProblem`.
 - Keep the folder unchanged during a call. If it's replaced, or is a link that's pointed elsewhere,
   scans of two drops can be mixed with no error.
 - The future runs on any executor, but it reads and computes on the thread that polls it. That takes
@@ -65,7 +138,8 @@ fn main() -> Result<(), Box<dyn std::error::Error>> {
 ## Scan files
 Each file in the folder whose name ends in `.scan` is one scan, even a hidden one, unless the name
 begins with `._`, like the files that macOS leaves on a USB stick. Other names are ignored, and
-subfolders aren't searched. It's an error if a scan's name isn't a file that can be read.
+subfolders aren't searched. It's an error if a scan's name isn't a file that can be read. A symbolic
+link goes by its own name, whatever its target is called.
 
 ```
 # A comment runs from # to the end of its line.
@@ -94,6 +168,8 @@ For any folder, given the names that the system lists and the bytes that it read
 - A call fails just if the folder can't be listed or has no scans; a scan can't be read, isn't in the
   format or has no rows; two have the same pathlength; or no wavelength is in all of them. The
   problem that it reports is a real one, and names the right files.
+- A checked run also fails just if its baseline range has no wavelength that's in all the scans, or
+  a reading at such a wavelength is at or over the limit. Then it names such a reading.
 
 For any file, once it's been decoded as text:
 - It's accepted just if it has a header, then rows with no wavelength repeated, then `end`, with
@@ -113,6 +189,22 @@ For any scans:
 - The reason for each cut is true. Either the two have no overlap, or it gives the lowest of the
   wavelengths where they differ most, and both values there.
 
+For a checked run of any scans:
+- It has the same wavelengths, pathlengths and uncorrected values as a plain run.
+- Each baseline is the mean that's described above, and each corrected value is right to the nearest
+  millionth.
+- It's cut as a plain run is, but by corrected values and their allowance. A refusal gives the
+  lowest of the wavelengths where the difference most exceeds the allowance.
+- Each value has the verdict in the table above, the right witness, and the witness's corrected
+  value just if it's under the limit. Even once they're rounded, a confirmed value and its witness's
+  are within the allowance, give or take two millionths.
+- Every contradicted value is counted in its pathlength's summary. There are no other summaries,
+  they're longest first, and each has the right witness, count, and lowest and highest wavelength.
+- Suppose that an amount is added to every reading of a scan, none crosses the limit, and the runs
+  before and after both succeed with a baseline range. Then each wavelength has the same pathlength,
+  corrected value and verdict, and any two pathlengths are joined alike or refused for the same
+  reason.
+
 The compiler also checks that the library never writes to a file, and only reads by listing and
 reading through one grant of access to a folder.
 
@@ -128,11 +220,16 @@ the instrument finish writing first.
   it is.
 - Which line and defect are reported for a malformed file, and the wording of messages.
 - That `._` files don't change which problem is reported, if a folder has several.
+- Which reading is named if several in a baseline range are at or over the limit.
+- That adding an amount to a scan leaves a checked run's whole answer, or its failure, the same,
+  apart from readings and uncorrected values.
 - That a value that's halfway between two millionths rounds to the even one.
 - Calls from Rust, including those on several threads at once, and the Rust tool.
 
-tests/model.tests also compares generated folders of up to seven scans with a plain model.
+tests/model.tests also compares generated folders of up to seven scans with a slow model, for both
+kinds of run.
 
 ## What's checked at run time
 - Every read stays inside the folder, and a link that leads out of it is an error.
 - The limit is over 0, and the tolerance isn't negative.
+- The share and the noise are in range, and a baseline range is two wavelengths that aren't reversed.
