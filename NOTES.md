@@ -1,10 +1,15 @@
 # Notes
 
 ## Open questions
-None.
+- **Do you want a ratio from two pathlengths that disagree?** The ticket on ratios divides any two
+  values, but rule 5 says that such pathlengths are never joined, and a ratio would join them in one
+  number. In samples/bubble, A260/A280 would be a healthy 1.862, where the same drop with no bubble
+  gives 2.068. So for now such a pair gets a fifth reason, such as
+  `200 µm can't be joined to 1000 µm`. Rule 16 says just when.
 
 ## Rules that must always hold
-These are for both a plain run and a checked run, unless they name one.
+These are for both a plain run and a checked run, unless they name one, and whether I ask for the
+spectrum or for ratios.
 
 1. A reading at or over the linear limit never gets into my spectrum, a baseline or a witness's
    value.
@@ -32,6 +37,12 @@ These are for both a plain run and a checked run, unless they name one.
     verdict or join, so long as its readings stay valid and none crosses the limit.
 13. A checked run that succeeds gives the same wavelengths, pathlengths and uncorrected values as a
     plain run. A verdict never removes a value or cuts the spectrum.
+14. Any ratio that I'm given is the quotient of the two values in that run's spectrum, as they're
+    printed, to the nearest thousandth. A checked run uses corrected values.
+15. Each pair gets one answer, in the order that I asked, and its answer doesn't depend on the other
+    pairs.
+16. No ratio is made from values in different segments, unless they have the same pathlength, or two
+    that agree as a join's have to.
 
 ## Other rules
 - Two pathlengths "share" the wavelengths that both files have and where both readings are under the
@@ -69,3 +80,7 @@ These are for both a plain run and a checked run, unless they name one.
   readings, so also where a join is compared at a wavelength that a third file lacks.
 - A pathlength has one summary, even if its contradicted values are in several segments, or have
   others between them.
+- With `--ratio`, refused joins and contradictions are still reported, and the tool exits with 2 for
+  them even if every pair has a ratio. A contradicted value is divided like any other.
+- Two values in one segment are already joined, so they can be divided even if their pathlengths
+  only agree by way of a third.
