@@ -1,6 +1,8 @@
 // Divides one value of a spectrum by another, as for A260/A280.
 
-import ./scans { Absorbance, Micrometres, Wavelength }
+import ./comparison { Comparison }
+import ./overlap { find_mismatch }
+import ./scans { Absorbance, LinearLimit, Micrometres, Scans, Wavelength }
 
 // The wavelengths of a ratio, which is the value at `first` divided by the value at `second`.
 pub data Pair { first: Wavelength, second: Wavelength }
@@ -25,6 +27,9 @@ pub type Reason =
   | not_over_zero(wavelength: Wavelength)
   // Once it's rounded, the quotient is further from zero than 1,000,000.
   | too_large
+  // The spectrum is cut between the two values, and their pathlengths don't agree. A ratio would
+  // join them in one number.
+  | not_joined(first: Micrometres, second: Micrometres)
 
 Reason is Shown {
   fn text(self) -> Text {
@@ -33,6 +38,7 @@ Reason is Shown {
       :no_value(wavelength) => "{wavelength} nm has no value"
       :not_over_zero(wavelength) => "the value at {wavelength} nm isn't over 0"
       :too_large => "the ratio is too large"
+      :not_joined(first, second) => "{first} µm can't be joined to {second} µm"
     }
   }
 }
@@ -43,18 +49,46 @@ pub data Value { segment: Size, pathlength: Micrometres, absorbance: Absorbance 
 // Each wavelength of a spectrum, and its value if it has one.
 pub type Values = Map<Wavelength, Value?>
 
-pub fn answer_pairs(pairs: [Pair], values: Values) -> List<Answer> {
-  pairs.map(pair => answer_pair(pair, values))
+// Whether each two pathlengths agree, for those that have been compared.
+type Compared = Map<(Micrometres, Micrometres), Bool>
+
+// `values` has to be the spectrum that the other arguments give.
+pub fn answer_pairs(
+  pairs: [Pair],
+  values: Values,
+  scans: Scans,
+  limit: LinearLimit,
+  comparison: Comparison,
+) -> List<Answer> {
+  // A comparison reads a whole scan, so each one is remembered.
+  var answers = List<Answer>(), compared: Compared = Map()
+  for pair in pairs {
+    answers.push(answer_pair(pair, values, scans, limit, comparison, edit compared))
+  }
+
+  answers
 }
 
-fn answer_pair(pair: Pair, values: Values) -> Answer {
+fn answer_pair(
+  pair: Pair,
+  values: Values,
+  scans: Scans,
+  limit: LinearLimit,
+  comparison: Comparison,
+  edit compared: Compared,
+) -> Answer {
   at_first = values.get(pair.first) else return :no_ratio(:not_in_spectrum(pair.first))
   first = at_first else return :no_ratio(:no_value(pair.first))
   at_second = values.get(pair.second) else return :no_ratio(:not_in_spectrum(pair.second))
   second = at_second else return :no_ratio(:no_value(pair.second))
   if second.absorbance <= 0 { return :no_ratio(:not_over_zero(pair.second)) }
   ratio = divide(first.absorbance, second.absorbance) else return :no_ratio(:too_large)
-  :ratio(ratio)
+
+  (a, b) = (first.pathlength, second.pathlength)
+  if first.segment == second.segment or a == b { return :ratio(ratio) }
+  agrees =
+    compared.get_or_insert_by((a, b), () => find_mismatch(scans, a, b, limit, comparison) is none)
+  if agrees { :ratio(ratio) } else { :no_ratio(:not_joined(a, b)) }
 }
 
 // Returns none if the quotient is too large.
