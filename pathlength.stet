@@ -8,8 +8,10 @@ import ./src/baseline { BaselineProblem, BaselineRange, find_baselines }
 import ./src/checked { CheckedSpectrum, check }
 import ./src/comparison { Comparison }
 import ./src/folder { Problem, read_scans }
+import ./src/ratio { Pair }
+import ./src/ratio_run { Ratios, checked_ratios, plain_ratios }
 import ./src/scans {
-  LinearLimit, Noise, Share, Tolerance, Wavelength, common_wavelengths, is_common,
+  LinearLimit, Noise, Scans, Share, Tolerance, Wavelength, common_wavelengths, is_common,
 }
 import ./src/spectrum { Spectrum, normalize }
 
@@ -109,10 +111,60 @@ export fn check_folder(
 
   claim if succeeds { result.segments.any(segment => not segment.is_empty()) }
 
+  scans = read_drop(folder)
+  check(scans, limit, checked_comparison(scans, limit, tolerance, share, noise, baseline_range))
+}
+
+// Makes the spectrum that `normalize_folder` does, and for each pair divides its value at the first
+// wavelength by its value at the second. A pair that has no ratio gets a reason instead.
+//
+// A refused join casts doubt on the whole drop, so look at `rejected_joins` too.
+export fn folder_ratios(
+  folder: Str,
+  limit: LinearLimit,
+  tolerance: Tolerance,
+  pairs: [Pair],
+) waits -> Ratios fails Problem {
+  plain_ratios(read_drop(folder), limit, tolerance, pairs)
+}
+
+// Makes the spectrum that `check_folder` does, and divides its corrected values as `folder_ratios`
+// divides plain ones.
+//
+// A contradicted value is divided like any other, so look at `contradictions` as well as
+// `rejected_joins`.
+export fn checked_folder_ratios(
+  folder: Str,
+  limit: LinearLimit,
+  tolerance: Tolerance,
+  share: Share,
+  noise: Noise,
+  baseline_range: BaselineRange?,
+  pairs: [Pair],
+) waits -> Ratios fails Problem | BaselineProblem {
+  scans = read_drop(folder)
+  comparison = checked_comparison(scans, limit, tolerance, share, noise, baseline_range)
+  checked_ratios(scans, limit, comparison, pairs)
+}
+
+// Reads a folder's scans, and fails if they have no wavelength in common.
+fn read_drop(folder: Str) -> Scans {
   scans = read_scans(grants.readable(system.any_path(folder)))
   if common_wavelengths(scans).is_empty() { fail Problem.no_common_wavelength }
+  scans
+}
+
+fn checked_comparison(
+  scans: Scans,
+  limit: LinearLimit,
+  tolerance: Tolerance,
+  share: Share,
+  noise: Noise,
+  baseline_range: BaselineRange?,
+) -> Comparison {
+  require not scans.is_empty()
 
   var comparison = Comparison { tolerance, share, noise }
   if baseline_range is some(range) { comparison.baselines = find_baselines(scans, limit, range) }
-  check(scans, limit, comparison)
+  comparison
 }
