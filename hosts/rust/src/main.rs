@@ -1,4 +1,4 @@
-//! A small lab tool that prints a folder of scans as one 10 mm spectrum, in CSV.
+//! A small lab tool that prints a folder of scans as one 10 mm spectrum, or its ratios, in CSV.
 
 use std::error::Error;
 use std::io::{self, BufWriter, Write};
@@ -6,17 +6,19 @@ use std::process::ExitCode;
 use std::str::FromStr;
 
 use stet_pathlength::{
-    check_folder, normalize_folder, stet, Absorbance, BaselineRange, CheckedSpectrum, CheckedValue,
-    Mismatch, Percent, RejectedJoin, Spectrum, Summary, Verdict,
+    check_folder, checked_folder_ratios, folder_ratios, normalize_folder, stet, Absorbance, Answer,
+    BaselineRange, CheckedSpectrum, CheckedValue, Mismatch, Pair, Percent, RejectedJoin, Spectrum,
+    Summary, Verdict,
 };
 
-const USAGE: &str =
-    "usage: normalize-scans FOLDER LIMIT TOLERANCE [--check SHARE NOISE [--baseline FROM TO]]";
+const USAGE: &str = "usage: normalize-scans FOLDER LIMIT TOLERANCE \
+                     [--check SHARE NOISE [--baseline FROM TO]] [--ratio FIRST SECOND]...";
 
 const COLUMNS: &str = "segment,wavelength_nm,pathlength_um,absorbance_10mm";
 
-/// The exit code when a spectrum was printed, but a join was refused or a value contradicted.
-const DISAGREEMENT: u8 = 2;
+/// The exit code when a CSV was printed, but a join was refused, a value contradicted or a pair
+/// given no ratio.
+const NEEDS_ATTENTION: u8 = 2;
 
 /// What a checked run takes, beyond what a plain one does.
 struct Check {
@@ -40,11 +42,27 @@ async fn run() -> Result<ExitCode, Box<dyn Error>> {
         .collect::<Result<Vec<_>, _>>()?;
     let args: Vec<&str> = args.iter().map(String::as_str).collect();
     let [folder, limit, tolerance, ref options @ ..] = args[..] else { return Err(USAGE.into()) };
-    let check = parse_check(options)?;
+    let first_ratio = options.iter().position(|&arg| arg == "--ratio").unwrap_or(options.len());
+    let check = parse_check(&options[..first_ratio])?;
+    let pairs = options[first_ratio..].chunks(3).map(parse_pair).collect::<Result<Vec<_>, _>>()?;
     let limit = parse_number("limit", limit, "0.1", 6)?;
     let tolerance = parse_number("tolerance", tolerance, "0.1", 6)?;
 
     let out = BufWriter::new(io::stdout().lock());
+    if !pairs.is_empty() {
+        let ratios = match check {
+            None => folder_ratios(folder, limit, tolerance, &pairs).await?,
+            Some(Check { share, noise, range }) => {
+                let range = range.as_ref();
+                checked_folder_ratios(folder, limit, tolerance, share, noise, range, &pairs).await?
+            }
+        };
+        let code = report(&ratios.rejected_joins, &ratios.contradictions)?;
+        write_ratios_csv(&pairs, &ratios.answers, out)?;
+        let has_all = ratios.answers.iter().all(|answer| matches!(answer, Answer::Ratio(_)));
+        return Ok(if has_all { code } else { NEEDS_ATTENTION.into() });
+    }
+
     match check {
         None => {
             let spectrum = normalize_folder(folder, limit, tolerance).await?;
@@ -62,7 +80,7 @@ async fn run() -> Result<ExitCode, Box<dyn Error>> {
     }
 }
 
-/// Reads what follows the three arguments. Returns `None` for a plain run.
+/// Reads what's between the three arguments and any ratios. Returns `None` for a plain run.
 fn parse_check(options: &[&str]) -> Result<Option<Check>, String> {
     let (share, noise, ends) = match *options {
         [] => return Ok(None),
@@ -82,6 +100,14 @@ fn parse_check(options: &[&str]) -> Result<Option<Check>, String> {
     Ok(Some(Check { share, noise, range }))
 }
 
+fn parse_pair(option: &[&str]) -> Result<Pair, String> {
+    let ["--ratio", first, second] = *option else { return Err(USAGE.into()) };
+    Ok(Pair {
+        first: parse_number("ratio's first wavelength", first, "260", 3)?,
+        second: parse_number("ratio's second wavelength", second, "280", 3)?,
+    })
+}
+
 fn parse_number<T: FromStr>(name: &str, text: &str, like: &str, places: u8) -> Result<T, String> {
     text.parse().map_err(|_| {
         format!("the {name} has to be a number like {like}, with at most {places} places")
@@ -89,7 +115,7 @@ fn parse_number<T: FromStr>(name: &str, text: &str, like: &str, places: u8) -> R
 }
 
 /// Writes a line for each disagreement, and returns the exit code. Call it before writing the
-/// spectrum, so that they're seen even if the output is cut short.
+/// CSV, so that they're seen even if the output is cut short.
 fn report(joins: &[RejectedJoin], contradictions: &[Summary]) -> io::Result<ExitCode> {
     for join in joins {
         writeln!(io::stderr(), "{}", describe(join))?;
@@ -101,7 +127,7 @@ fn report(joins: &[RejectedJoin], contradictions: &[Summary]) -> io::Result<Exit
         )?;
     }
     let is_clean = joins.is_empty() && contradictions.is_empty();
-    Ok(if is_clean { ExitCode::SUCCESS } else { DISAGREEMENT.into() })
+    Ok(if is_clean { ExitCode::SUCCESS } else { NEEDS_ATTENTION.into() })
 }
 
 fn write_csv(spectrum: &Spectrum, mut out: impl Write) -> io::Result<()> {
@@ -140,6 +166,17 @@ fn write_checked_csv(spectrum: &CheckedSpectrum, mut out: impl Write) -> io::Res
                 }
                 Verdict::Unchecked => writeln!(out, "unchecked,,")?,
             }
+        }
+    }
+    out.flush()
+}
+
+fn write_ratios_csv(pairs: &[Pair], answers: &[Answer], mut out: impl Write) -> io::Result<()> {
+    writeln!(out, "first_nm,second_nm,ratio,reason")?;
+    for (Pair { first, second }, answer) in pairs.iter().zip(answers) {
+        match answer {
+            Answer::Ratio(ratio) => writeln!(out, "{first},{second},{ratio},")?,
+            Answer::NoRatio(reason) => writeln!(out, "{first},{second},,{reason}")?,
         }
     }
     out.flush()

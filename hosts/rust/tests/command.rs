@@ -6,8 +6,8 @@ use std::os::fd::OwnedFd;
 use std::os::unix::net::UnixStream;
 use std::process::Command;
 
-const USAGE: &str =
-    "usage: normalize-scans FOLDER LIMIT TOLERANCE [--check SHARE NOISE [--baseline FROM TO]]";
+const USAGE: &str = "usage: normalize-scans FOLDER LIMIT TOLERANCE \
+                     [--check SHARE NOISE [--baseline FROM TO]] [--ratio FIRST SECOND]...";
 
 const CHECKED_COLUMNS: &str = "segment,wavelength_nm,pathlength_um,absorbance_10mm,\
                                corrected_10mm,verdict,witness_um,witness_10mm";
@@ -260,4 +260,121 @@ fn output_that_cannot_be_written_hides_no_contradiction() {
 
     let output = tool(&args).stderr(unwritable()).output().unwrap();
     assert_eq!((output.status.code(), output.stdout.len()), (Some(1), 0));
+}
+
+const PURITY_1000: (u32, &str) = (1000, "230 1.25\n260 2.55\n280 1.4\n340 0.05");
+const PURITY_200: (u32, &str) = (200, "230 0.25\n260 0.51\n280 0.28\n340 0.01");
+const PURITY_CHECK: &str = "--check 3 0.008 --baseline 330 350 ";
+
+/// Asks for the pair that begins each row, after `check`, and expects just those rows.
+fn assert_ratios(folder: &str, check: &str, rows: &[&str], code: i32, errors: &str) {
+    let pairs = rows.iter().map(|row| {
+        let cells: Vec<_> = row.split(',').map(|cell| cell.trim_end_matches(".000")).collect();
+        format!("--ratio {} {}", cells[0], cells[1])
+    });
+    let options = check.to_string() + &pairs.collect::<Vec<_>>().join(" ");
+    let csv = format!("first_nm,second_nm,ratio,reason\n{}\n", rows.join("\n"));
+    assert_eq!(run_with(folder, &options), (code, csv, errors.into()));
+}
+
+#[test]
+fn ratios_are_printed_in_place_of_the_spectrum() {
+    let folder = write_folder("purity", &[PURITY_1000, PURITY_200]);
+    assert_ratios(&folder, "", &["260.000,280.000,1.821,", "260.000,230.000,2.040,"], 0, "");
+}
+
+#[test]
+fn a_checked_runs_ratios_are_of_corrected_values() {
+    for short in [PURITY_200, (200, "230 0.3\n260 0.56\n280 0.33\n340 0.06")] {
+        let folder = write_folder("purity-checked", &[PURITY_1000, short]);
+        let rows = ["260.000,280.000,1.852,", "260.000,230.000,2.083,"];
+        assert_ratios(&folder, PURITY_CHECK, &rows, 0, "");
+    }
+}
+
+#[test]
+fn a_pair_with_no_ratio_changes_the_exit_code_and_no_other_row() {
+    let folder = write_folder("purity-reasons", &[PURITY_1000, PURITY_200]);
+    let rows = [
+        "260.000,340.000,,the value at 340.000 nm isn't over 0",
+        "340.000,260.000,0.000,",
+        "260.500,280.000,,260.500 nm isn't in the spectrum",
+        "260.000,260.000,1.000,",
+        "260.000,260.000,1.000,",
+    ];
+    assert_ratios(&folder, PURITY_CHECK, &rows, 2, "");
+}
+
+#[test]
+fn a_ratio_is_printed_with_three_places_and_never_as_minus_zero() {
+    let scan = "250 1.5\n260 0.2001\n270 0.2003\n280 0.2\n300 -0.01\n310 -0.0001";
+    let rows = [
+        "260.000,280.000,1.000,",
+        "270.000,280.000,1.002,",
+        "300.000,280.000,-0.050,",
+        "310.000,280.000,0.000,",
+        "280.000,300.000,,the value at 300.000 nm isn't over 0",
+        "250.000,255.000,,250.000 nm has no value",
+        "255.000,250.000,,255.000 nm isn't in the spectrum",
+    ];
+    assert_ratios(&write_folder("halves", &[(10000, scan)]), "", &rows, 2, "");
+
+    let scan = "260 1\n270 1.000001\n280 0.000001";
+    let rows = ["260.000,280.000,1000000.000,", "270.000,280.000,,the ratio is too large"];
+    assert_ratios(&write_folder("million", &[(10000, scan)]), "", &rows, 2, "");
+}
+
+#[test]
+fn ratios_hide_no_rejected_join_or_contradiction() {
+    let (_, _, joins) = run(&["bubble", "1.5", "0.1"]);
+    let rows = ["260.000,280.000,,200 µm can't be joined to 1000 µm"];
+    assert_ratios("bubble", "", &rows, 2, &joins);
+    assert_ratios("bubble", "", &["230.000,280.000,0.910,"], 2, &joins);
+
+    let (_, _, both) = run_with("drift", "--check 0 0");
+    assert_ratios("drift", "--check 0 0 ", &["250.000,270.000,1.190,"], 2, &both);
+
+    let scans = [(1000, "260 0.9\n280 0.5"), (200, "260 0.2\n280 0.1")];
+    let folder = write_folder("ratio-contradicted", &scans);
+    let summary = "200 µm contradicts 1000 µm: 1 from 260.000 to 260.000 nm\n";
+    assert_ratios(&folder, "--check 0 0 ", &["260.000,280.000,1.800,"], 2, summary);
+}
+
+#[test]
+fn output_that_cannot_be_written_is_a_failure_for_ratios_too() {
+    let args = ["bubble", "1.5", "0.1", "--ratio", "230", "280"];
+    let output = tool(&args).stdout(unwritable()).output().unwrap();
+    let errors = String::from_utf8(output.stderr).unwrap();
+    assert_eq!((output.status.code(), errors.matches("didn't join").count()), (Some(1), 2));
+
+    let output = tool(&args).stderr(unwritable()).output().unwrap();
+    assert_eq!((output.status.code(), output.stdout.len()), (Some(1), 0));
+}
+
+#[test]
+fn a_run_that_fails_prints_no_ratios() {
+    let folder = write_folder("purity-errors", &[PURITY_1000, PURITY_200]);
+    for (options, message) in [
+        ("--ratio", USAGE),
+        ("--ratio 260", USAGE),
+        ("--ratio 260 280 230", USAGE),
+        ("--ratio 260 280 --check 3 0.008", USAGE),
+        ("--check 3 0.008 --ratio 260 280 --baseline 330 350", USAGE),
+        ("--check 3 --ratio 260 280", USAGE),
+        ("--ratio 0 280", "it isn't a Wavelength"),
+        ("--ratio 260 280 --ratio 260 -230", "it isn't a Wavelength"),
+        ("--ratio 260.0001 280", "the ratio's first wavelength has to be a number like 260"),
+        ("--ratio 260 x", "the ratio's second wavelength has to be a number like 280"),
+        ("--check 100.01 0 --ratio 260 280", "it isn't a Share"),
+        ("--check 0 0 --baseline 331 339 --ratio 260 280", "the baseline range has no wavelength"),
+    ] {
+        let (code, csv, errors) = run_with(&folder, options);
+        assert_eq!((code, csv.as_str(), errors.lines().count()), (1, "", 1), "{options}");
+        assert!(errors.contains(message), "{options}: {errors}");
+    }
+
+    let folder = write_folder("purity-cut-short", &[PURITY_1000, PURITY_200]);
+    fs::write(format!("{folder}/50.scan"), "pathlength_um 50\n260 0.1").unwrap();
+    let message = "50.scan, line 3: there's no `end` line, so the file may have been cut short\n";
+    assert_eq!(run_with(&folder, "--ratio 260 280"), (1, "".into(), message.into()));
 }

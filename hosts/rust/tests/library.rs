@@ -10,8 +10,8 @@ use std::process::Command;
 use std::thread;
 
 use stet_pathlength::{
-    check_folder, normalize_folder, stet, Absorbance, BaselineRange, Defect, Problem, Spectrum,
-    SystemFsError,
+    check_folder, folder_ratios, normalize_folder, stet, Absorbance, Answer, BaselineRange, Defect,
+    Pair, Problem, Reason, Spectrum, SystemFsError,
 };
 
 const SCAN: &str = "pathlength_um 200\n260 0.5\nend\n";
@@ -196,7 +196,7 @@ fn calls_at_the_same_time_each_read_their_own_folder() {
     });
 }
 
-/// This would take hours if each join compared the two scans afresh.
+/// This would take hours if each join, or each ratio across one, compared the two scans afresh.
 #[test]
 fn a_huge_scan_can_switch_at_every_wavelength() {
     const WAVELENGTHS: usize = 500_000;
@@ -213,6 +213,13 @@ fn a_huge_scan_can_switch_at_every_wavelength() {
     let spectrum = normalize(&folder).unwrap();
     assert_eq!(spectrum.segments.len(), WAVELENGTHS);
     assert_eq!(spectrum.rejected_joins.len(), WAVELENGTHS - 1);
+
+    let pair = Pair { first: "200".parse().unwrap(), second: "699.999".parse().unwrap() };
+    let pairs = vec![pair; WAVELENGTHS];
+    let call =
+        folder_ratios(folder.to_str().unwrap(), absorbance("1.5"), absorbance("0.1"), &pairs);
+    let refusal = Answer::NoRatio(Reason::NotJoined { first: 1000, second: 200 });
+    assert!(stet::block_on(call).unwrap().answers == vec![refusal; WAVELENGTHS]);
 
     // With a limit of 1.6 nothing switches, and every reading goes into a baseline.
     let whole = BaselineRange { from: "200".parse().unwrap(), to: "700".parse().unwrap() };
