@@ -3,9 +3,11 @@
 
 import random
 import system { FakeDisk }
-import ../pathlength { check_folder, normalize_folder }
+import ../pathlength { check_folder, checked_folder_ratios, folder_ratios, normalize_folder }
 import ../src/baseline { BaselineRange }
 import ../src/checked { CheckedSpectrum }
+import ../src/ratio { Pair }
+import ../src/ratio_run { Ratios }
 import ../src/scans { Absorbance, Percent, Wavelength }
 import ../src/spectrum { Spectrum }
 
@@ -210,10 +212,12 @@ fn random_check(edit rng: random.Rng) -> ModelCheck {
   }
 }
 
+fn ModelCheck.baseline_range(self) -> BaselineRange? {
+  @range.map(((from, to)) => BaselineRange { from: Wavelength(from + 1), to: Wavelength(to + 1) })
+}
+
 fn ModelCheck.run(self) -> CheckedSpectrum {
-  range =
-    @range.map(((from, to)) => BaselineRange { from: Wavelength(from + 1), to: Wavelength(to + 1) })
-  check_folder("drop", 1.5, 0.1, Percent.units(@share), thousandths(@noise), range)
+  check_folder("drop", 1.5, 0.1, Percent.units(@share), thousandths(@noise), @baseline_range())
 }
 
 fn ModelCheck.baseline_positions(self, scans: [ModelScan]) -> List<Int> {
@@ -378,4 +382,94 @@ test "with a range, moving a whole scan changes no corrected value, verdict or j
   write_drop(scans, edit rng)
   after = checked_lines_of(check.run()) catch problem { ["{problem}"] }
   expect after == before
+}
+
+// The model of ratios. A plain run's are those of a checked run that corrects and allows nothing.
+const plain_run = ModelCheck { share: 0, noise: 0, range: none }
+
+fn ModelCheck.ratios(self, pairs: [Pair]) -> Ratios {
+  (share, noise) = (Percent.units(@share), thousandths(@noise))
+  checked_folder_ratios("drop", 1.5, 0.1, share, noise, @baseline_range(), pairs)
+}
+
+fn is_in_spectrum(scans: [ModelScan], i: Int) -> Bool {
+  scans.all(scan => scan.readings[i] is not none)
+}
+
+fn chosen_scan(scans: [ModelScan], i: Int) -> ModelScan? {
+  if not is_in_spectrum(scans, i) { return none }
+  scans.filter(scan => scan.value_at(i) is not none).sorted_by(scan => scan.pathlength).last()
+}
+
+fn ModelCheck.is_cut_between(self, scans: [ModelScan], i: Int, j: Int) -> Bool {
+  chosen = List
+    .filled_by((i - j).abs() + 1, k => chosen_scan(scans, min(i, j) + k))
+    .filter_map(scan => scan)
+  for k in 1..chosen.size {
+    if @refusal(scans, chosen[k - 1], chosen[k]) is not none { return true }
+  }
+
+  false
+}
+
+// Returns the ratio in thousandths, or the reason.
+fn ModelCheck.expected_answer(self, scans: [ModelScan], i: Int, j: Int) -> Text {
+  for at in [i, j] {
+    if not is_in_spectrum(scans, at) { return "{at + 1}.000 nm isn't in the spectrum" }
+    if chosen_scan(scans, at) is none { return "{at + 1}.000 nm has no value" }
+  }
+
+  (some(a), some(b)) = (chosen_scan(scans, i), chosen_scan(scans, j)) else panic("both have values")
+  (some(x), some(y)) =
+    (@corrected(scans, a, i), @corrected(scans, b, j)) else panic("they're usable")
+  if y <= 0 { return "the value at {j + 1}.000 nm isn't over 0" }
+
+  below = (x * 1000).floor_div(y)
+  nearest = [below, below + 1].sorted_by(n => ((n * y - x * 1000).abs(), n.floor_mod(2)))[0]
+  if nearest.abs() > 1_000_000_000 { return "the ratio is too large" }
+  if @is_cut_between(scans, i, j) and @refusal(scans, a, b) is not none {
+    return "{a.pathlength} µm can't be joined to {b.pathlength} µm"
+  }
+
+  "{nearest}"
+}
+
+test "every pair, in any order, gets the model's answer in both kinds of run" (seed: Int) {
+  var rng = random.new(seed)
+  scans = random_drifting_drop(edit rng)
+  is_checked = each(false, true)
+  check = if is_checked { random_check(edit rng) } else { plain_run }
+  write_drop(scans, edit rng)
+
+  var positions =
+    List.filled_by(wavelength_count.pow(2), n => (n / wavelength_count, n % wavelength_count))
+  rng.shuffle(edit positions)
+  pairs = positions.map(((i, j)) => Pair { first: Wavelength(i + 1), second: Wavelength(j + 1) })
+
+  ratios = (if is_checked {
+    check.ratios(pairs)
+  } else {
+    folder_ratios("drop", 1.5, 0.1, pairs)
+  }) catch problem {
+    expect "{problem}"
+      == ({
+        _ = check.run()
+        "a spectrum"
+      } catch cause {
+        "{cause}"
+      })
+
+    return
+  }
+
+  answers = ratios.answers.map(answer => match answer {
+    :ratio(ratio) => "{ratio.units}"
+    :no_ratio(reason) => "{reason}"
+  })
+
+  expect answers == positions.map(((i, j)) => check.expected_answer(scans, i, j))
+
+  spectrum = check.run()
+  expect ratios.rejected_joins == spectrum.rejected_joins
+  expect ratios.contradictions == if is_checked { spectrum.contradictions } else { [] }
 }
