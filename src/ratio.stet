@@ -1,7 +1,7 @@
 // Divides one value of a spectrum by another, as for A260/A280.
 
 import ./comparison { Comparison }
-import ./overlap { find_mismatch }
+import ./overlap { agree, find_mismatch }
 import ./scans { Absorbance, LinearLimit, Micrometres, Scans, Wavelength }
 
 // The wavelengths of a ratio, which is the value at `first` divided by the value at `second`.
@@ -60,9 +60,16 @@ pub fn answer_pairs(
   limit: LinearLimit,
   comparison: Comparison,
 ) -> List<Answer> {
+  proved require are_from(values, scans)
+
+  claim are_right_answers(result, pairs, values, scans, limit, comparison)
+
   // A comparison reads a whole scan, so each one is remembered.
   var answers = List<Answer>(), compared: Compared = Map()
-  for pair in pairs {
+  for at, pair in pairs {
+    invariant is_true(compared, scans, limit, comparison)
+    invariant are_right_answers(answers, pairs[..at], values, scans, limit, comparison)
+
     answers.push(answer_pair(pair, values, scans, limit, comparison, edit compared))
   }
 
@@ -77,6 +84,11 @@ fn answer_pair(
   comparison: Comparison,
   edit compared: Compared,
 ) -> Answer {
+  proved require are_from(values, scans), is_true(compared, scans, limit, comparison)
+
+  claim is_right_answer(result, pair, values, scans, limit, comparison)
+  claim is_true(compared, scans, limit, comparison)
+
   at_first = values.get(pair.first) else return :no_ratio(:not_in_spectrum(pair.first))
   first = at_first else return :no_ratio(:no_value(pair.first))
   at_second = values.get(pair.second) else return :no_ratio(:not_in_spectrum(pair.second))
@@ -95,5 +107,79 @@ fn answer_pair(
 fn divide(first: Absorbance, second: Absorbance) -> Ratio? {
   require second > 0
 
+  claim match result {
+    some(ratio) => is_quotient(ratio, first, second)
+    none => is_too_large(first, second)
+  }
+
   Ratio.of(try Quotient.from_ratio(first.units, second.units, :half_even))
+}
+
+pub spec fn are_from(values: Values, scans: Scans) -> Bool {
+  every _, entry in values {
+    if entry is some(value) { scans.has(value.pathlength) }
+  }
+}
+
+spec fn is_true(
+  compared: Compared,
+  scans: Scans,
+  limit: LinearLimit,
+  comparison: Comparison,
+) -> Bool {
+  every key, agrees in compared { agrees == agree(scans, key.0, key.1, limit, comparison) }
+}
+
+// Whether each pair has one answer, in its place, and that's right for the pair by itself.
+pub spec fn are_right_answers(
+  answers: [Answer],
+  pairs: [Pair],
+  values: Values,
+  scans: Scans,
+  limit: LinearLimit,
+  comparison: Comparison,
+) -> Bool {
+  answers.size == pairs.size and every i, pair in pairs {
+    is_right_answer(answers[i], pair, values, scans, limit, comparison)
+  }
+}
+
+// Whether `answer` is the first reason that applies, or else the ratio.
+pub spec fn is_right_answer(
+  answer: Answer,
+  pair: Pair,
+  values: Values,
+  scans: Scans,
+  limit: LinearLimit,
+  comparison: Comparison,
+) -> Bool {
+  if not values.has(pair.first) { return answer == :no_ratio(:not_in_spectrum(pair.first)) }
+  first = values[pair.first] else return answer == :no_ratio(:no_value(pair.first))
+  if not values.has(pair.second) { return answer == :no_ratio(:not_in_spectrum(pair.second)) }
+  second = values[pair.second] else return answer == :no_ratio(:no_value(pair.second))
+
+  if not (second.absorbance > 0) {
+    answer == :no_ratio(:not_over_zero(pair.second))
+  } else if is_too_large(first.absorbance, second.absorbance) {
+    answer == :no_ratio(:too_large)
+  } else if first.segment != second.segment
+      and first.pathlength != second.pathlength
+      and not agree(scans, first.pathlength, second.pathlength, limit, comparison) {
+    answer == :no_ratio(:not_joined(first.pathlength, second.pathlength))
+  } else {
+    answer is :ratio(ratio) and is_quotient(ratio, first.absorbance, second.absorbance)
+  }
+}
+
+// Whether `ratio` is first / second to the nearest thousandth, and is even if that's a tie.
+pub spec fn is_quotient(ratio: Ratio, first: Absorbance, second: Absorbance) -> Bool {
+  twice_error = 2 * (ratio.units * second.units - first.units * 1000).abs()
+  second > 0
+    and (twice_error < second.units or (twice_error == second.units and ratio.units % 2 == 0))
+}
+
+// Whether first / second is further from zero than 1,000,000.0005, which itself rounds to a
+// million.
+spec fn is_too_large(first: Absorbance, second: Absorbance) -> Bool {
+  first.units.abs() * 10_000 > second.units * 10_000_000_005
 }

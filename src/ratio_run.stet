@@ -2,8 +2,10 @@
 
 import ./checked { CheckedPoint, Summary, check }
 import ./comparison { Comparison }
-import ./ratio { Answer, Pair, Value, Values, answer_pairs }
-import ./scans { LinearLimit, Scans, Tolerance }
+import ./ratio {
+  Answer, Pair, Ratio, Value, Values, answer_pairs, are_from, are_right_answers, is_quotient,
+}
+import ./scans { Absorbance, LinearLimit, Scans, Tolerance, Wavelength }
 import ./spectrum { Point, RejectedJoin, normalize }
 
 // A run's ratios, and the disagreements in the whole of its spectrum.
@@ -23,8 +25,31 @@ pub fn plain_ratios(
 ) -> Ratios {
   require not scans.is_empty()
 
+  spec run = normalize(scans, limit, Comparison { tolerance })
+
+  claim result.rejected_joins == run.rejected_joins and result.contradictions.is_empty()
+  claim are_right_answers(
+    result.answers,
+    pairs,
+    plain_values(run.segments),
+    scans,
+    limit,
+    Comparison { tolerance },
+  )
+
+  // No ratio differs from what would be worked out by hand from the printed spectrum.
+  claim every i, pair in pairs {
+    if result.answers[i] is :ratio(ratio) { is_plain_quotient(ratio, pair, run.segments) }
+  }
+
+  claim is_withheld_only_for_a_join(result)
+
   comparison = Comparison { tolerance }
   spectrum = normalize(scans, limit, comparison)
+  prove every segment in spectrum.segments {
+    every point in segment { spectrum.segments.flat_map(part => part).has(point) }
+  }
+
   answers = answer_pairs(pairs, plain_values(spectrum.segments), scans, limit, comparison)
   Ratios { answers, rejected_joins: take spectrum.rejected_joins, contradictions: [] }
 }
@@ -37,7 +62,35 @@ pub fn checked_ratios(
 ) -> Ratios {
   require not scans.is_empty()
 
+  spec run = check(scans, limit, comparison)
+
+  claim result.rejected_joins == run.rejected_joins and result.contradictions == run.contradictions
+  claim are_right_answers(
+    result.answers,
+    pairs,
+    corrected_values(run.segments),
+    scans,
+    limit,
+    comparison,
+  )
+  claim every i, pair in pairs {
+    if result.answers[i] is :ratio(ratio) { is_corrected_quotient(ratio, pair, run.segments) }
+  }
+
+  claim is_withheld_only_for_a_join(result)
+
   spectrum = check(scans, limit, comparison)
+  spec plain = normalize(scans, limit, comparison).segments
+  prove every segment in plain {
+    every point in segment { plain.flat_map(part => part).has(point) }
+  }
+
+  prove every segment in spectrum.segments {
+    every point in segment {
+      if point.value is some(value) { scans.has(value.choice.pathlength) }
+    }
+  }
+
   Ratios {
     answers: answer_pairs(pairs, corrected_values(spectrum.segments), scans, limit, comparison),
     rejected_joins: take spectrum.rejected_joins,
@@ -46,6 +99,22 @@ pub fn checked_ratios(
 }
 
 fn plain_values(segments: [List<Point>]) -> Values {
+  claim every wavelength, entry in result {
+    if entry is some(value) { has_plain_value(segments, wavelength, value.absorbance) }
+  }
+
+  claim every points in segments {
+    every point in points { result.has(point.wavelength) }
+  }
+
+  claim every wavelength, entry in result {
+    any segment, points in segments {
+      any point in points {
+        point.wavelength == wavelength and is_plain_value(entry, point, segment)
+      }
+    }
+  }
+
   var values: Values = Map()
   for segment, points in segments {
     for point in points {
@@ -61,6 +130,22 @@ fn plain_values(segments: [List<Point>]) -> Values {
 }
 
 fn corrected_values(segments: [List<CheckedPoint>]) -> Values {
+  claim every wavelength, entry in result {
+    if entry is some(value) { has_corrected_value(segments, wavelength, value.absorbance) }
+  }
+
+  claim every points in segments {
+    every point in points { result.has(point.wavelength) }
+  }
+
+  claim every wavelength, entry in result {
+    any segment, points in segments {
+      any point in points {
+        point.wavelength == wavelength and is_corrected_value(entry, point, segment)
+      }
+    }
+  }
+
   var values: Values = Map()
   for segment, points in segments {
     for point in points {
@@ -73,4 +158,65 @@ fn corrected_values(segments: [List<CheckedPoint>]) -> Values {
   }
 
   values
+}
+
+spec fn is_plain_value(entry: Value?, point: Point, segment: Int) -> Bool {
+  value = entry else return point.choice is none
+  point.choice is some(choice)
+    and value.segment == segment
+    and value.pathlength == choice.pathlength
+    and value.absorbance == choice.normalized
+}
+
+spec fn is_corrected_value(entry: Value?, point: CheckedPoint, segment: Int) -> Bool {
+  value = entry else return point.value is none
+  point.value is some(checked)
+    and value.segment == segment
+    and value.pathlength == checked.choice.pathlength
+    and value.absorbance == checked.corrected
+}
+
+// Whether a run with no refused join gives only the reasons that are about the values themselves.
+spec fn is_withheld_only_for_a_join(ratios: Ratios) -> Bool {
+  every answer in ratios.answers {
+    if answer is :no_ratio(:not_joined(..)) { not ratios.rejected_joins.is_empty() }
+  }
+}
+
+spec fn is_plain_quotient(ratio: Ratio, pair: Pair, segments: [List<Point>]) -> Bool {
+  any first: Absorbance {
+    any second: Absorbance {
+      has_plain_value(segments, pair.first, first)
+        and has_plain_value(segments, pair.second, second)
+        and is_quotient(ratio, first, second)
+    }
+  }
+}
+
+spec fn has_plain_value(segments: [List<Point>], at: Wavelength, value: Absorbance) -> Bool {
+  opaque
+  any points in segments {
+    any point in points { point.wavelength == at and point.choice?.normalized == value }
+  }
+}
+
+spec fn is_corrected_quotient(ratio: Ratio, pair: Pair, segments: [List<CheckedPoint>]) -> Bool {
+  any first: Absorbance {
+    any second: Absorbance {
+      has_corrected_value(segments, pair.first, first)
+        and has_corrected_value(segments, pair.second, second)
+        and is_quotient(ratio, first, second)
+    }
+  }
+}
+
+spec fn has_corrected_value(
+  segments: [List<CheckedPoint>],
+  at: Wavelength,
+  value: Absorbance,
+) -> Bool {
+  opaque
+  any points in segments {
+    any point in points { point.wavelength == at and point.value?.corrected == value }
+  }
 }
