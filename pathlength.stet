@@ -30,15 +30,7 @@ export fn normalize_folder(folder: Str, limit: LinearLimit, tolerance: Tolerance
   claim never uses files except [read_scans]
   claim read_scans.calls.size <= 1
 
-  claim if fails problem {
-    if problem is :no_common_wavelength {
-      any read_scans(_) returned scans {
-        every wavelength: Wavelength { not is_common(scans, wavelength) }
-      }
-    } else {
-      any read_scans(_) failed cause { cause == problem }
-    }
-  }
+  claim if fails problem { is_real_problem(problem) }
 
   claim if succeeds {
     any read_scans(_) returned scans {
@@ -77,15 +69,7 @@ export fn check_folder(
   claim never uses files except [read_scans]
   claim read_scans.calls.size <= 1
 
-  claim if fails Problem(problem) {
-    if problem is :no_common_wavelength {
-      any read_scans(_) returned scans {
-        every wavelength: Wavelength { not is_common(scans, wavelength) }
-      }
-    } else {
-      any read_scans(_) failed cause { cause == problem }
-    }
-  }
+  claim if fails Problem(problem) { is_real_problem(problem) }
 
   claim if fails BaselineProblem(problem) {
     baseline_range is some(range) and any read_scans(_) returned scans {
@@ -125,6 +109,18 @@ export fn folder_ratios(
   tolerance: Tolerance,
   pairs: [Pair],
 ) waits -> Ratios fails Problem {
+  claim never uses files except [files.read]
+  claim never uses files except [read_scans]
+  claim read_scans.calls.size <= 1
+
+  claim if fails problem { is_real_problem(problem) }
+  claim if succeeds {
+    any read_scans(_) returned scans {
+      not common_wavelengths(scans).is_empty()
+        and identical(result, plain_ratios(scans, limit, tolerance, pairs))
+    }
+  }
+
   plain_ratios(read_drop(folder), limit, tolerance, pairs)
 }
 
@@ -142,6 +138,40 @@ export fn checked_folder_ratios(
   baseline_range: BaselineRange?,
   pairs: [Pair],
 ) waits -> Ratios fails Problem | BaselineProblem {
+  claim never uses files except [files.read]
+  claim never uses files except [read_scans]
+  claim read_scans.calls.size <= 1
+
+  claim if fails Problem(problem) { is_real_problem(problem) }
+  claim if fails BaselineProblem(problem) {
+    baseline_range is some(range) and any read_scans(_) returned scans {
+      find_baselines(scans, limit, range) fails cause and cause == problem
+    }
+  }
+
+  claim if succeeds {
+    any read_scans(_) returned scans {
+      not common_wavelengths(scans).is_empty()
+        and if baseline_range is some(range) {
+          find_baselines(scans, limit, range) returns baselines
+            and identical(
+              result,
+              checked_ratios(
+                scans,
+                limit,
+                Comparison { tolerance, share, noise, baselines },
+                pairs,
+              ),
+            )
+        } else {
+          identical(
+            result,
+            checked_ratios(scans, limit, Comparison { tolerance, share, noise }, pairs),
+          )
+        }
+    }
+  }
+
   scans = read_drop(folder)
   comparison = checked_comparison(scans, limit, tolerance, share, noise, baseline_range)
   checked_ratios(scans, limit, comparison, pairs)
@@ -167,4 +197,15 @@ fn checked_comparison(
   var comparison = Comparison { tolerance, share, noise }
   if baseline_range is some(range) { comparison.baselines = find_baselines(scans, limit, range) }
   comparison
+}
+
+// Whether reading the folder really met this problem.
+spec fn is_real_problem(problem: Problem) -> Bool {
+  if problem is :no_common_wavelength {
+    any read_scans(_) returned scans {
+      every wavelength: Wavelength { not is_common(scans, wavelength) }
+    }
+  } else {
+    any read_scans(_) failed cause { cause == problem }
+  }
 }

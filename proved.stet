@@ -1,10 +1,12 @@
-// Proves the rules of a checked run that compare two runs, or tie a verdict to what a user sees.
+// Proves the rules that compare two runs, or tie a verdict to what a user sees.
 
 import ./src/baseline { BaselineRange, baseline_wavelengths, find_baselines, is_mean }
 import ./src/checked { CheckedPoint, check }
 import ./src/choice { Choice, choose, is_linear }
 import ./src/comparison { Baselines, Comparison, baseline_of, exact_excess }
 import ./src/overlap { agree, find_mismatch }
+import ./src/ratio { Pair }
+import ./src/ratio_run { checked_ratios, plain_ratios }
 import ./src/scans {
   Absorbance, LinearLimit, Micrometres, Reading, Scan, Scans, Tolerance, Wavelength, is_common,
 }
@@ -329,4 +331,20 @@ proof fn alike_joins(
   if find_mismatch(moved, a, b, limit, second) is some(:disagreement(at, _, _)) {
     alike_readings(scans, first, moved, second, limit, a, b, at)
   }
+}
+
+// A pair gets the answer that it would if it were asked alone, in both kinds of run.
+pub proof fn other_pairs_change_no_answer(
+  scans: Scans,
+  limit: LinearLimit,
+  comparison: Comparison,
+  pairs: [Pair],
+  i: Size,
+) {
+  require not scans.is_empty(), i < pairs.size
+
+  claim plain_ratios(scans, limit, comparison.tolerance, pairs).answers[i]
+    == plain_ratios(scans, limit, comparison.tolerance, [pairs[i]]).answers[0]
+  claim checked_ratios(scans, limit, comparison, pairs).answers[i]
+    == checked_ratios(scans, limit, comparison, [pairs[i]]).answers[0]
 }
