@@ -17,8 +17,8 @@ pub type Answer =
   | ratio(Ratio)
   | no_ratio(Reason)
 
-// Why a pair has no ratio. It's the first of these that applies, though the first wavelength is
-// looked at for both of the first two before the second wavelength is.
+// Why a pair has no ratio. It's the first of these that applies. The first two are both tried on
+// the first wavelength, and then on the second.
 pub type Reason =
   | not_in_spectrum(wavelength: Wavelength)
   // No pathlength is under the limit here.
@@ -66,10 +66,7 @@ pub fn answer_pairs(
 
   // A comparison reads a whole scan, so each one is remembered.
   var answers = List<Answer>(), compared: Compared = Map()
-  for at, pair in pairs {
-    invariant is_true(compared, scans, limit, comparison)
-    invariant are_right_answers(answers, pairs[..at], values, scans, limit, comparison)
-
+  for pair in pairs {
     answers.push(answer_pair(pair, values, scans, limit, comparison, edit compared))
   }
 
@@ -115,7 +112,7 @@ fn divide(first: Absorbance, second: Absorbance) -> Ratio? {
   Ratio.of(try Quotient.from_ratio(first.units, second.units, :half_even))
 }
 
-pub spec fn are_from(values: Values, scans: Scans) -> Bool {
+spec fn are_from(values: Values, scans: Scans) -> Bool {
   every _, entry in values {
     if entry is some(value) { scans.has(value.pathlength) }
   }
@@ -145,7 +142,7 @@ pub spec fn are_right_answers(
 }
 
 // Whether `answer` is the first reason that applies, or else the ratio.
-pub spec fn is_right_answer(
+spec fn is_right_answer(
   answer: Answer,
   pair: Pair,
   values: Values,

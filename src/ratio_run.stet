@@ -2,9 +2,7 @@
 
 import ./checked { CheckedPoint, Summary, check }
 import ./comparison { Comparison }
-import ./ratio {
-  Answer, Pair, Ratio, Value, Values, answer_pairs, are_from, are_right_answers, is_quotient,
-}
+import ./ratio { Answer, Pair, Ratio, Value, Values, answer_pairs, are_right_answers, is_quotient }
 import ./scans { Absorbance, LinearLimit, Scans, Tolerance, Wavelength }
 import ./spectrum { Point, RejectedJoin, normalize }
 
@@ -83,12 +81,6 @@ pub fn checked_ratios(
   spec plain = normalize(scans, limit, comparison).segments
   prove every segment in plain {
     every point in segment { plain.flat_map(part => part).has(point) }
-  }
-
-  prove every segment in spectrum.segments {
-    every point in segment {
-      if point.value is some(value) { scans.has(value.choice.pathlength) }
-    }
   }
 
   Ratios {

@@ -451,14 +451,8 @@ test "every pair, in any order, gets the model's answer in both kinds of run" (s
   } else {
     folder_ratios("drop", 1.5, 0.1, pairs)
   }) catch problem {
-    expect "{problem}"
-      == ({
-        _ = check.run()
-        "a spectrum"
-      } catch cause {
-        "{cause}"
-      })
-
+    without_ratios = checked_lines_of(check.run()) catch cause { ["{cause}"] }
+    expect without_ratios == ["{problem}"]
     return
   }
 
