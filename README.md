@@ -9,7 +9,8 @@ pathlengths at every wavelength where both are under the limit. If they differ a
 your tolerance, or can't be compared at all, it cuts the spectrum there and tells you why.
 
 That's a *plain run*. A [checked run](#a-checked-run) also corrects for baseline drift, allows for
-noise and for the size of each value, and gives every value a verdict.
+noise and for the size of each value, and gives every value a verdict. Either kind can give
+[ratios](#ratios), such as A260/A280.
 
 **Set the limit below where your detector levels off.** A plain run compares pathlengths only where
 the choice switches, so a reading that has levelled off under the limit can go into the spectrum with
@@ -77,6 +78,34 @@ there's either. Without `--baseline`, the run above refuses two joins, and then 
 200 µm contradicts 1000 µm: 4 from 250.000 to 340.000 nm
 ```
 
+## Ratios
+After all the other arguments, add `--ratio FIRST SECOND` for each pair of wavelengths. The tool then
+prints a row for each pair in place of the spectrum. These are A260/A280 and A260/A230.
+
+```sh
+cargo run --quiet --manifest-path hosts/rust/Cargo.toml -- \
+  samples/dna 1.5 0.1 --ratio 260 280 --ratio 260 230
+```
+```
+first_nm,second_nm,ratio,reason
+260.000,280.000,2.068,
+260.000,230.000,2.272,
+```
+A *ratio* is the spectrum's value at the first wavelength divided by its value at the second, as
+they're printed. A checked run uses corrected values. It's rounded to 3 decimal places, with halves
+going to the even digit, and may be zero or negative. Nothing is interpolated.
+
+A pair with no ratio gets the first of these reasons that applies, and the tool exits with 2.
+1. `260.500 nm isn't in the spectrum` or `250.000 nm has no value`, looking at the first wavelength
+   and then at the second.
+2. `the value at 340.000 nm isn't over 0`, for the second wavelength.
+3. `the ratio is too large`, if once rounded it's further from zero than 1,000,000.
+4. `200 µm can't be joined to 1000 µm`, if the values are in different segments, and come from two
+   pathlengths that disagree or can't be compared. That's what samples/bubble gives for both pairs.
+
+Refused joins and contradictions anywhere in the spectrum are still reported, and the tool exits with
+2 for them even if every pair has a ratio.
+
 ## Call it from Rust
 Add `stet_pathlength = { path = "dist/rust" }` to your dependencies, with the path to that folder.
 
@@ -119,6 +148,27 @@ fn main() -> Result<(), Box<dyn std::error::Error>> {
             Some(it) => println!("{} nm: {}, {:?}", point.wavelength, it.corrected, it.verdict),
             None => println!("{} nm: over the limit at every pathlength", point.wavelength),
         }
+    }
+    Ok(())
+}
+```
+For ratios, call `folder_ratios` or `checked_folder_ratios`. They take the arguments of those two
+calls and then the pairs, and fail when those would.
+
+```rust
+use stet_pathlength::{folder_ratios, stet, Answer, Pair};
+
+fn main() -> Result<(), Box<dyn std::error::Error>> {
+    let pairs = [Pair { first: "260".parse()?, second: "280".parse()? }];
+    let call = folder_ratios("samples/dna", "1.5".parse()?, "0.1".parse()?, &pairs);
+    let ratios = stet::block_on(call)?;
+    if !ratios.rejected_joins.is_empty() || !ratios.contradictions.is_empty() {
+        return Err("the pathlengths disagree".into());
+    }
+
+    match &ratios.answers[0] {
+        Answer::Ratio(ratio) => println!("A260/A280 is {ratio}"),
+        Answer::NoRatio(reason) => println!("there's no A260/A280: {reason}"),
     }
     Ok(())
 }
@@ -205,6 +255,14 @@ For a checked run of any scans:
   corrected value and verdict, and any two pathlengths are joined alike or refused for the same
   reason.
 
+For the ratios of either kind of run:
+- Each ratio is the quotient of the two values in that run's spectrum, to the nearest thousandth,
+  with halves going to the even digit. In a checked run, those are the corrected values.
+- Each pair gets one answer, in the order asked, and it's the one that it would get if asked alone.
+- A pair gets the first reason above that applies, and a ratio if none does. A run with no refused
+  join never gives the last reason.
+- They come with all of that run's refused joins and contradictions.
+
 The compiler also checks that the library never writes to a file, and only reads by listing and
 reading through one grant of access to a folder.
 
@@ -227,9 +285,10 @@ the instrument finish writing first.
 - Calls from Rust, including those on several threads at once, and the Rust tool.
 
 tests/model.tests also compares generated folders of up to seven scans with a slow model, for both
-kinds of run.
+kinds of run and their ratios.
 
 ## What's checked at run time
 - Every read stays inside the folder, and a link that leads out of it is an error.
 - The limit is over 0, and the tolerance isn't negative.
 - The share and the noise are in range, and a baseline range is two wavelengths that aren't reversed.
+- Both of a pair's wavelengths are over 0.

@@ -281,6 +281,7 @@ fn assert_ratios(folder: &str, check: &str, rows: &[&str], code: i32, errors: &s
 fn ratios_are_printed_in_place_of_the_spectrum() {
     let folder = write_folder("purity", &[PURITY_1000, PURITY_200]);
     assert_ratios(&folder, "", &["260.000,280.000,1.821,", "260.000,230.000,2.040,"], 0, "");
+    assert_ratios("dna", "", &["260.000,280.000,2.068,", "260.000,230.000,2.272,"], 0, "");
 }
 
 #[test]
