@@ -96,6 +96,9 @@ export fn check_folder(
   claim if succeeds { result.segments.any(segment => not segment.is_empty()) }
 
   scans = read_drop(folder)
+
+  // Naming a wavelength that the spectrum will have saves the prover a long search.
+  prove is_common(scans, common_wavelengths(scans)[0])
   check(scans, limit, checked_comparison(scans, limit, tolerance, share, noise, baseline_range))
 }
 
