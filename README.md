@@ -211,78 +211,80 @@ used. Write "too dark" as a reading at or over the linear limit. Negative readin
 like any other, so a value on the 10 mm scale may still be below -1.
 
 ## What's proved
-For any folder, given the names that the system lists and the bytes that it reads:
-- The spectrum is made from every file whose name ends in `.scan` and doesn't begin with `._`, and
-  from nothing else. No scan is skipped, and no other name is read.
+The proofs are about the library. The Rust tool, with its CSV, warnings and exit codes, is
+[only tested](#whats-only-tested).
+
+For any folder:
+- The spectrum is made from every file whose name ends in `.scan`, in upper or lower case, and
+  doesn't begin with `._`. No scan is skipped, and no other name is read.
+- The library never writes to a file, and no folder can make it panic.
 - A call that succeeds gives at least one wavelength.
-- A call fails just if the folder can't be listed or has no scans; a scan can't be read, isn't in the
-  format or has no rows; two have the same pathlength; or no wavelength is in all of them. The
-  problem that it reports is a real one, and names the right files.
-- A checked run also fails just if its baseline range has no wavelength that's in all the scans, or
-  a reading at such a wavelength is at or over the limit. Then it names such a reading.
+- With valid settings, a call fails in these cases and no others. The problem that it reports is a
+  real one, and names the right files or reading.
+  - The folder can't be listed, or has no scans.
+  - A scan can't be read, isn't in the format, or has no rows.
+  - Two scans have the same pathlength, or no wavelength is in all the scans.
+  - A checked run's baseline range has no wavelength that's in all the scans, or a reading at such a
+    wavelength is at or over the limit.
 
-For any file, once it's been decoded as text:
-- It's accepted just if it has a header, then rows with no wavelength repeated, then `end`, with
-  every number in range and no zero byte anywhere. So one absorbance of -1 or less, on any row,
-  means that no spectrum is made.
-- Its scan has that pathlength and the reading on every row, and no other.
+For any file in UTF-8 with LF line endings (other files are first converted to that, which is only
+tested):
+- It's accepted if it has a header, then rows with no wavelength repeated, then `end`, with every
+  number in range and no zero byte anywhere. Otherwise it's refused. So one absorbance of -1 or less,
+  on any row, means that no spectrum is made.
+- Its pathlength and its readings are taken as written. No row is lost, changed or made up.
 
-For any scans:
+For a plain run:
 - The spectrum has exactly the wavelengths that all the scans have, once each, in ascending order.
-- Each chosen reading is that scan's own and is under the limit, and no longer pathlength's is. A
-  wavelength has no value only if no reading there is under the limit.
-- Each value is the reading × 10 mm ÷ the pathlength, to the nearest millionth. So it's exact
-  whenever that quotient has at most six decimal places.
-- Within a segment, the choice only switches between pathlengths that overlap and are within the
-  tolerance all through their overlap. The spectrum is cut at every other switch and nowhere else,
-  and each cut is listed with the wavelength and pathlength on both sides.
-- The reason for each cut is true. Either the two have no overlap, or it gives the lowest of the
-  wavelengths where they differ most, and both values there.
+- Each wavelength uses the reading of the longest pathlength that's under the limit there. It has no
+  value only if none is.
+- Each value is the reading × 10 mm ÷ the pathlength, to the nearest millionth.
+- Where the choice switches, the two pathlengths are compared at every wavelength where both are
+  under the limit. They're joined if there is such a wavelength, and they're within the tolerance at
+  every one. Otherwise the spectrum is cut there, and it's cut nowhere else.
+- Each cut is listed, with the wavelength and pathlength on both sides, and a true reason. Either the
+  two can't be compared, or it gives the wavelength where they differ most (the lowest, on a tie) and
+  both values there.
 
-For a checked run of any scans:
+For a checked run:
 - It has the same wavelengths, pathlengths and uncorrected values as a plain run.
-- Each baseline is the mean that's described above, and each corrected value is right to the nearest
-  millionth.
-- It's cut as a plain run is, but by corrected values and their allowance. A refusal gives the
-  lowest of the wavelengths where the difference most exceeds the allowance.
-- Each value has the verdict in the table above, the right witness, and the witness's corrected
-  value just if it's under the limit. Even once they're rounded, a confirmed value and its witness's
-  are within the allowance, give or take two millionths.
-- Every contradicted value is counted in its pathlength's summary. There are no other summaries,
-  they're longest first, and each has the right witness, count, and lowest and highest wavelength.
-- Suppose that an amount is added to every reading of a scan, none crosses the limit, and the runs
-  before and after both succeed with a baseline range. Then each wavelength has the same pathlength,
-  corrected value and verdict, and any two pathlengths are joined alike or refused for the same
-  reason.
+- Each baseline is the mean that's [described above](#a-checked-run), and each corrected value is
+  right to the nearest millionth.
+- It's cut as a plain run is, but by corrected values and their allowance. A cut's reason gives the
+  wavelength where the difference most exceeds the allowance (the lowest, on a tie).
+- Each value has the right witness and verdict. The witness's corrected value is given if the witness
+  is under the limit, and not otherwise.
+- Even once they're rounded, a confirmed value and its witness's are within the allowance, give or
+  take two millionths.
+- Each pathlength with contradicted values has one summary, longest first, and no other has one. It
+  gives the right witness, count, and lowest and highest wavelength.
+- With a baseline range, adding one amount to every reading of a scan changes no chosen pathlength,
+  corrected value, verdict or join. That's so long as no reading crosses the limit, and the run
+  succeeds both before and after.
 
 For the ratios of either kind of run:
 - Each ratio is the quotient of the two values in that run's spectrum, to the nearest thousandth,
   with halves going to the even digit. In a checked run, those are the corrected values.
 - Each pair gets one answer, in the order asked, and it's the one that it would get if asked alone.
-- A pair gets the first reason above that applies, and a ratio if none does. A run with no refused
-  join never gives the last reason.
-- They come with all of that run's refused joins and contradictions.
+- A pair gets the first of the [four reasons](#ratios) that applies, and a ratio if none does. It's
+  only told that two pathlengths can't be joined if the run refused some join.
+- The answers come with all of that run's refused joins and contradictions.
 
-The compiler also checks that the library never writes to a file, and only reads by listing and
-reading through one grant of access to a folder.
-
-No folder can make the library panic.
-
-The proofs rely on Stet's standard library, such as for reading a decimal number, and don't cover
-running out of memory. They also don't say that the files were all read at the same moment, so let
-the instrument finish writing first.
+The proofs rely on Stet's standard library, such as for reading a decimal number, and on the names
+and bytes that the system gives. They don't cover running out of memory. They also don't say that
+the files were all read at the same moment, so let the instrument finish writing first.
 
 ## What's only tested
-- That the grant is for the folder that you named.
-- Decoding a file that has CR line endings, or isn't valid UTF-8. Any other is proved to be left as
-  it is.
+- Calls from Rust, including those on several threads at once, and the Rust tool.
+- That the folder that's read is the one that you named.
+- That converting a file loses and changes no row, if it isn't valid UTF-8, or has CR or CR LF line
+  endings, as a file from Windows does.
 - Which line and defect are reported for a malformed file, and the wording of messages.
 - That `._` files don't change which problem is reported, if a folder has several.
 - Which reading is named if several in a baseline range are at or over the limit.
-- That adding an amount to a scan leaves a checked run's whole answer, or its failure, the same,
-  apart from readings and uncorrected values.
+- That adding an amount to a scan doesn't change whether or how a run with a baseline range fails,
+  or its summaries.
 - That a value that's halfway between two millionths rounds to the even one.
-- Calls from Rust, including those on several threads at once, and the Rust tool.
 
 tests/model.tests also compares generated folders of up to seven scans with a slow model, for both
 kinds of run and their ratios.
