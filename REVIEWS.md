@@ -44,3 +44,51 @@ These gaps you've already accepted, and they're still as README.md describes the
   rows overwritten with 0xFF bytes from inside a comment.
 - While a link to the folder was being switched between two drops, 4,408 of 10,266 calls mixed their
   scans, and none of those failed.
+
+## 2027-01-07, at 4d9fd4d
+**No bug was found.** This review looked where the one above didn't, and that one's points still stand.
+
+### What was tried
+- About 1,350 runs in which a system call was made to fail, such as by a disk error, a denied
+  permission or a listing that broke off halfway. No scan was skipped or used in part. A scan that
+  another program held by a lease, as a file server does, was waited for and then read.
+- 25 paths to a folder, with links, `..`, `/./` and nested folders, each also as on a kernel without
+  `openat2`. A working folder that was deleted, or very deep. A link's route switched between the
+  inside and the outside during 93,000 calls, none of which used the outside file.
+- 2,000 simulated DNA drops with a known ratio, with noise and drift, at README.md's suggested
+  settings. Of the 1,800 that were in range, 2 raised a false alarm. From an A260 of 5 up, every ratio
+  was within 3% of the truth.
+- A release build, which passes the Rust tests. With it: 16 KB stacks, 20,000 short-lived threads, a
+  fork, 2,000 limits on memory, and 20,000 failing calls. No answer was wrong, and nothing leaked.
+- 300,000 wavelengths at ten spacings that might slow a hash table, a 100 MB comment, and numbers of
+  ten million digits. The slowest took 0.4 s.
+
+### For the owner to decide
+The limit is 1.5 throughout, and a checked run here is `0 --check 3 0.008`.
+
+1. **A value can be confirmed though a longer pathlength rules it out.** At 260 and 280 nm, 1000 µm
+   reads 2.55 and 1.4; 200 µm reads 0.2 and 0.28; and 50 µm reads 0.05 and 0.07. Being over the limit,
+   1000 µm says that A260 is at least 15. Yet both kinds of run give 10, join it to 1000 µm, and exit
+   with 0. The checked run calls it `confirmed`, and gives 0.714 for A260/A280. That follows the rules,
+   since a longer pathlength that's over the limit is never compared. Should it be a contradiction, as
+   a shorter one that's over the limit already is?
+2. **A much shorter witness confirms almost anything.** 1000 µm has levelled off at 1.45, and 10 µm
+   reads 0.022. The checked run prints 14.5 as `confirmed` by a value of 22, and exits with 0, since
+   the noise alone allows 8.08. README.md warns of readings "within the allowance", but the verdict
+   doesn't show how wide that was. Should a witness that's this weak leave the value `unchecked`?
+3. **A drop that's too strong for every pathlength exits with 0.** One scan of 1000 µm reads 3 at 260
+   and 280 nm. The tool prints two rows with no values, and no warning. README.md calls that a
+   success, but a script that goes by the exit code would pass the drop. Should it exit with 2, as it
+   does when a ratio has no value?
+4. **One scan can mix two drops if its file is saved again during a call.** README.md says to keep the
+   folder unchanged, but only describes whole scans being mixed. While a 2,000-row file was being
+   emptied and rewritten in a loop, 10 of 4,658 successful calls had rows of both versions. When it was
+   overwritten without being emptied, 2,140 of 4,823 did. When it was saved under another name and
+   then renamed, none of 18,806 did, so that's the safe way for an instrument to save.
+
+Two oddities aren't counted as bugs, since no real user is likely to meet them.
+- Stet uses a few private-use characters to stand for bytes that aren't UTF-8. So if you name the
+  folder `u` + U+10FEB5, the folder `u` + byte 0xB5 is read instead, or the call fails if there's
+  none. Strictly, that's against rule 7.
+- If the tool's output is open only for reading, as with `1</dev/null`, it prints nothing and exits
+  with 0.
