@@ -1,12 +1,5 @@
 # Notes
 
-## Open questions
-- **Do you want a ratio from two pathlengths that disagree?** The ticket on ratios divides any two
-  values, but rule 5 says that such pathlengths are never joined, and a ratio would join them in one
-  number. In samples/bubble, A260/A280 would be a healthy 1.862, where the same drop with no bubble
-  gives 2.068. So for now such a pair gets a fifth reason, such as
-  `200 µm can't be joined to 1000 µm`. Rule 16 says just when.
-
 ## Rules that must always hold
 These are for both a plain run and a checked run, unless they name one, and whether I ask for the
 spectrum or for ratios.
