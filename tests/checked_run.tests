@@ -170,3 +170,14 @@ test "a range may be one wavelength" {
   expect refusals(spectrum) == [(330, -0.2, 0), (330, 0, -0.2)]
   expect spectrum.contradictions == [against_1000(1, 330, 330)]
 }
+
+test "a longer pathlength that's over the limit contradicts a value that's too low for that" {
+  write_scan(1000, "260 2.55, 280 1.4")
+  write_scan(200, "260 0.2, 280 0.28")
+  write_scan(50, "260 0.05, 280 0.07")
+
+  spectrum = run(0, 3, 0.008)
+  expect rows(spectrum) == [["260 200 10 10 contradicted 1000", "280 1000 14 14 confirmed 200 14"]]
+  expect spectrum.contradictions
+    == [Summary { pathlength: 200, witness: 1000, count: 1, lowest: 260, highest: 260 }]
+}

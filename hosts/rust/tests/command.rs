@@ -32,6 +32,13 @@ fn run_with(folder: &str, options: &str) -> (i32, String, String) {
     run(&args)
 }
 
+/// The same, with a tolerance of 0. There may be no options.
+fn run_strictly(folder: &str, options: &str) -> (i32, String, String) {
+    let mut args = vec![folder, "1.5", "0"];
+    args.extend(options.split_whitespace());
+    run(&args)
+}
+
 /// Returns a folder that has a scan of these rows at each pathlength.
 fn write_folder(name: &str, scans: &[(u32, &str)]) -> String {
     let folder = format!("{}/{name}", env!("CARGO_TARGET_TMPDIR"));
@@ -260,6 +267,72 @@ fn output_that_cannot_be_written_hides_no_contradiction() {
 
     let output = tool(&args).stderr(unwritable()).output().unwrap();
     assert_eq!((output.status.code(), output.stdout.len()), (Some(1), 0));
+}
+
+const UNDER_THE_FLOOR: [(u32, &str); 3] =
+    [(1000, "260 2.55\n280 1.4"), (200, "260 0.2\n280 0.28"), (50, "260 0.05\n280 0.07")];
+
+#[test]
+fn a_value_under_its_floor_is_contradicted_in_a_checked_run() {
+    let folder = write_folder("under-the-floor", &UNDER_THE_FLOOR);
+    let csv = format!(
+        "{CHECKED_COLUMNS}
+1,260.000,200,10.000000,10.000000,contradicted,1000,
+1,280.000,1000,14.000000,14.000000,confirmed,200,14.000000
+"
+    );
+    let summary = "1000 µm contradicts 200 µm: 1 from 260.000 to 260.000 nm\n";
+    assert_eq!(run_strictly(&folder, "--check 3 0.008"), (2, csv, summary.into()));
+
+    let csv = "segment,wavelength_nm,pathlength_um,absorbance_10mm
+1,260.000,200,10.000000
+1,280.000,1000,14.000000
+";
+    assert_eq!(run_strictly(&folder, ""), (0, csv.into(), "".into()));
+}
+
+#[test]
+fn a_floor_comes_from_the_limit_and_the_baseline_and_not_from_the_reading() {
+    let folder = write_folder(
+        "on-the-floor",
+        &[
+            (1000, "260 9999\n270 1.5\n280 1.5\n340 0.1"),
+            (200, "260 0.262\n270 0.261999\n280 0.6\n340 0"),
+        ],
+    );
+    let csv = format!(
+        "{CHECKED_COLUMNS}
+1,260.000,200,13.100000,13.100000,unchecked,,
+1,270.000,200,13.099950,13.099950,contradicted,1000,
+1,280.000,200,30.000000,30.000000,unchecked,,
+1,340.000,1000,1.000000,0.000000,confirmed,200,0.000000
+"
+    );
+    let summary = "1000 µm contradicts 200 µm: 1 from 270.000 to 270.000 nm\n";
+    let options = "--check 3 0.008 --baseline 330 350";
+    assert_eq!(run_strictly(&folder, options), (2, csv, summary.into()));
+}
+
+#[test]
+fn a_witness_comes_before_a_floor_in_a_row_and_among_the_summaries() {
+    let folder = write_folder(
+        "contradicted-twice",
+        &[
+            (1000, "260 3\n270 3\n280 3"),
+            (200, "260 0.2\n270 0.2\n280 0.4"),
+            (50, "260 0.05\n270 0.15\n280 0.1"),
+        ],
+    );
+    let csv = format!(
+        "{CHECKED_COLUMNS}
+1,260.000,200,10.000000,10.000000,contradicted,1000,
+1,270.000,200,10.000000,10.000000,contradicted,50,30.000000
+1,280.000,200,20.000000,20.000000,confirmed,50,20.000000
+"
+    );
+    let summaries = "50 µm contradicts 200 µm: 1 from 270.000 to 270.000 nm\n\
+                     1000 µm contradicts 200 µm: 1 from 260.000 to 260.000 nm\n";
+    assert_eq!(run_strictly(&folder, "--check 3 0.008"), (2, csv, summaries.into()));
 }
 
 const PURITY_1000: (u32, &str) = (1000, "230 1.25\n260 2.55\n280 1.4\n340 0.05");
