@@ -11,7 +11,7 @@ import ./src/scans {
   Absorbance, LinearLimit, Micrometres, Reading, Scan, Scans, Tolerance, Wavelength, is_common,
 }
 import ./src/spectrum { Point, normalize }
-import ./src/verdict { is_witness, judge }
+import ./src/verdict { is_next_longer, is_witness, judge }
 
 // A checked run has a plain run's wavelengths, pathlengths and uncorrected values, wherever each of
 // them is cut.
@@ -83,6 +83,33 @@ pub proof fn a_confirmed_value_is_near_its_witness(
     comparison.share.units,
     comparison.tolerance.units * a * b + comparison.noise.units * 10_000 * (a + b),
   )
+}
+
+// In the numbers that a user sees, a value that isn't contradicted is never further under its floor
+// than the allowance, apart from two millionths for rounding. `floor` is in millionths, and is what
+// the next longer pathlength would give, to the nearest one, if it read exactly the limit.
+pub proof fn a_value_far_under_its_floor_is_contradicted(
+  scans: Scans,
+  at: Wavelength,
+  choice: Choice,
+  limit: LinearLimit,
+  comparison: Comparison,
+  longer: Micrometres,
+  floor: Int,
+) {
+  spec at_limit = (limit.units - baseline_of(comparison, longer).units) * 10_000
+
+  require is_common(scans, at), choose(scans, at, limit) == choice
+  require is_next_longer(longer, scans, choice.pathlength)
+  require 2 * (floor * longer - at_limit).abs() <= longer
+
+  claim if judge(scans, at, choice, limit, comparison) is not :contradicted(..) {
+    value = comparison.correct(choice.reading, choice.pathlength).units
+    share = comparison.share.units * max(value.abs(), floor.abs())
+    beyond_noise = (floor - value - comparison.tolerance.units - 2) * 10_000 - share
+    beyond_noise * choice.pathlength * longer
+      <= comparison.noise.units * 10_000 * 10_000 * (choice.pathlength + longer)
+  }
 }
 
 // If x is p / a rounded and y is q / b rounded, they're at most 2 further over their allowance than

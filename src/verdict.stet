@@ -1,7 +1,7 @@
 // Judges a value by its witness, which is the next shorter pathlength in the folder.
 
-import ./choice { Choice }
-import ./comparison { Comparison, exact_excess, is_corrected }
+import ./choice { Choice, is_linear }
+import ./comparison { Comparison, baseline_of, exact_excess, is_corrected }
 import ./scans { Absorbance, LinearLimit, Micrometres, Scans, Wavelength, is_common }
 
 // What the next shorter pathlength says of a value. `corrected` is the witness's corrected value.
@@ -65,6 +65,37 @@ pub spec fn is_right_verdict(
   limit: LinearLimit,
   comparison: Comparison,
 ) -> Bool {
+  if verdict is :contradicted(longer, none) and longer > choice.pathlength {
+    return is_ruled_out_by(longer, scans, wavelength, choice, limit, comparison)
+      and every witness, scan in scans {
+        if is_witness(witness, scans, choice.pathlength) {
+          is_linear(scan, wavelength, limit)
+            and exact_excess(
+              comparison,
+              choice.reading,
+              choice.pathlength,
+              scan[wavelength],
+              witness,
+            ) <= 0
+        }
+      }
+  }
+
+  is_witness_verdict(verdict, scans, wavelength, choice, limit, comparison)
+    and (verdict is :contradicted(..) or every longer, _ in scans {
+      not is_ruled_out_by(longer, scans, wavelength, choice, limit, comparison)
+    })
+}
+
+// Whether `verdict` is what the witness alone says of this value.
+spec fn is_witness_verdict(
+  verdict: Verdict,
+  scans: Scans,
+  wavelength: Wavelength,
+  choice: Choice,
+  limit: LinearLimit,
+  comparison: Comparison,
+) -> Bool {
   (witness, corrected): (Micrometres, Absorbance?) = match verdict {
     :confirmed(by, value) => (by, value)
     :contradicted(by, value) => (by, value)
@@ -78,6 +109,33 @@ pub spec fn is_right_verdict(
     and is_corrected(value, comparison, reading, witness)
     and (verdict is :confirmed(..))
       == (exact_excess(comparison, choice.reading, choice.pathlength, reading, witness) <= 0)
+}
+
+// Whether `longer` is the next longer pathlength, is at or over the limit, and so sets a floor
+// that's above this value by more than their allowance.
+pub spec fn is_ruled_out_by(
+  longer: Micrometres,
+  scans: Scans,
+  wavelength: Wavelength,
+  choice: Choice,
+  limit: LinearLimit,
+  comparison: Comparison,
+) -> Bool {
+  // These two are in millionths, times both pathlengths, but for the factor of 10 mm.
+  floor = (limit.units - baseline_of(comparison, longer).units) * choice.pathlength
+  value = (choice.reading.units - baseline_of(comparison, choice.pathlength).units) * longer
+
+  is_next_longer(longer, scans, choice.pathlength)
+    and scans[longer].get(wavelength) is some(reading)
+    and reading >= limit
+    and floor > value
+    and exact_excess(comparison, choice.reading, choice.pathlength, limit, longer) > 0
+}
+
+pub spec fn is_next_longer(longer: Micrometres, scans: Scans, pathlength: Micrometres) -> Bool {
+  scans.has(longer)
+    and longer > pathlength
+    and every other, _ in scans { not (pathlength < other < longer) }
 }
 
 pub spec fn is_witness(witness: Micrometres, scans: Scans, pathlength: Micrometres) -> Bool {

@@ -242,19 +242,40 @@ fn ModelCheck.baseline_problem(self, scans: [ModelScan]) -> Text? {
   none
 }
 
+fn ModelCheck.baseline(self, scans: [ModelScan], scan: ModelScan) -> Int {
+  millionths = @baseline_positions(scans).filter_map(at => scan.readings[at]).map(n => n * 1000)
+  if @range is none { 0 } else { millionths.sum().floor_div(millionths.size) }
+}
+
 // The corrected value, if there's a reading and it's under the limit.
 fn ModelCheck.corrected(self, scans: [ModelScan], scan: ModelScan, i: Int) -> Int? {
   value = try scan.value_at(i)
-  millionths = @baseline_positions(scans).filter_map(at => scan.readings[at]).map(n => n * 1000)
-  baseline = if @range is none { 0 } else { millionths.sum().floor_div(millionths.size) }
-  value * 1000 - baseline * 10_000 / scan.pathlength
+  value * 1000 - @baseline(scans, scan) * 10_000 / scan.pathlength
 }
 
-// How far the difference is over the allowance, in ten-thousandths of a millionth.
-fn ModelCheck.excess(self, scans: [ModelScan], a: ModelScan, b: ModelScan, i: Int) -> Int? {
-  (x, y) = (try @corrected(scans, a, i), try @corrected(scans, b, i))
+// How far x from `a` and y from `b` are over their allowance, in ten-thousandths of a millionth.
+fn ModelCheck.over_allowance(self, x: Int, a: ModelScan, y: Int, b: ModelScan) -> Int {
   noise = @noise * 10_000 / a.pathlength + @noise * 10_000 / b.pathlength
   ((x - y).abs() - (tolerance + noise) * 1000) * 10_000 - @share * max(x.abs(), y.abs())
+}
+
+fn ModelCheck.excess(self, scans: [ModelScan], a: ModelScan, b: ModelScan, i: Int) -> Int? {
+  @over_allowance(try @corrected(scans, a, i), a, try @corrected(scans, b, i), b)
+}
+
+// The scan that contradicts the value that was chosen from `chosen`, if any does.
+fn ModelCheck.objector(self, scans: [ModelScan], chosen: ModelScan, i: Int) -> ModelScan? {
+  shorter = scans.filter(scan => scan.pathlength < chosen.pathlength)
+  if shorter.max_by(scan => scan.pathlength) is some(witness) {
+    agrees = @excess(scans, chosen, witness, i) is some(excess) and excess <= 0
+    if not agrees { return witness }
+  }
+
+  longer = scans.filter(scan => scan.pathlength > chosen.pathlength)
+  next = try longer.min_by(scan => scan.pathlength)
+  floor = (limit * 1000 - @baseline(scans, next)) * 10_000 / next.pathlength
+  value = @corrected(scans, chosen, i) else panic("it was chosen")
+  if floor > value and @over_allowance(floor, next, value, chosen) > 0 { next } else { none }
 }
 
 fn ModelCheck.refusal(self, scans: [ModelScan], a: ModelScan, b: ModelScan) -> Text? {
@@ -271,7 +292,7 @@ fn cell(millionths: Int?) -> Text { millionths.map(count => "{count}") else "not
 fn ModelCheck.expected_lines(self, scans: [ModelScan]) -> List<Text> {
   descending = scans.sorted_by(scan => -scan.pathlength)
   var lines = List<Text>(), previous: Int? = none
-  var contradicted = descending.map(_ => List<Int>())
+  var contradicted = Map<(Int, Int), List<Int>>()
   for i in 0..wavelength_count {
     if scans.any(scan => scan.readings[i] is none) { continue }
 
@@ -285,12 +306,13 @@ fn ModelCheck.expected_lines(self, scans: [ModelScan]) -> List<Text> {
       lines.push("cut from {descending[before].pathlength} to {chosen.pathlength}: {why}")
     }
 
-    var verdict = "unchecked"
-    if descending.get(at + 1) is some(witness) {
-      agrees = @excess(scans, chosen, witness, i) is some(excess) and excess <= 0
-      if not agrees { contradicted[at].push(i + 1) }
-      verdict = if agrees { "confirmed" } else { "contradicted" }
-      verdict.add(" by {witness.pathlength}, with {cell(@corrected(scans, witness, i))}")
+    verdict = if @objector(scans, chosen, i) is some(other) {
+      contradicted.get_or_insert((chosen.pathlength, other.pathlength), []).push(i + 1)
+      "contradicted by {other.pathlength}, with {cell(@corrected(scans, other, i))}"
+    } else if descending.get(at + 1) is some(witness) {
+      "confirmed by {witness.pathlength}, with {cell(@corrected(scans, witness, i))}"
+    } else {
+      "unchecked"
     }
 
     value = cell(@corrected(scans, chosen, i))
@@ -298,10 +320,12 @@ fn ModelCheck.expected_lines(self, scans: [ModelScan]) -> List<Text> {
     previous = at
   }
 
-  for at, found in contradicted {
-    if found.is_empty() { continue }
-    pair = "{descending[at + 1].pathlength} contradicts {descending[at].pathlength}"
-    lines.push("{pair}: {found.size} from {found[0]}.000 to {found[found.size - 1]}.000")
+  for chosen in descending {
+    for other in descending.reversed() {
+      found = contradicted.get((chosen.pathlength, other.pathlength)) else continue
+      pair = "{other.pathlength} contradicts {chosen.pathlength}"
+      lines.push("{pair}: {found.size} from {found[0]}.000 to {found[found.size - 1]}.000")
+    }
   }
 
   lines
