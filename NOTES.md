@@ -27,7 +27,8 @@ spectrum or for ratios.
 11. No value is called confirmed unless its witness, the next shorter pathlength in the folder, is
     under the limit there and agrees with it. I'm told of every contradiction.
 12. With a baseline range, adding one amount to every reading of a scan changes no corrected value,
-    verdict or join, so long as its readings stay valid and none crosses the limit.
+    verdict or join, so long as its readings stay valid and none crosses the limit. The one exception
+    is that it moves the floor that the scan sets, and so may change a verdict by that floor.
 13. A checked run that succeeds gives the same wavelengths, pathlengths and uncorrected values as a
     plain run. A verdict never removes a value or cuts the spectrum.
 14. Any ratio that I'm given is the quotient of the two values in that run's spectrum, as they're
@@ -36,6 +37,9 @@ spectrum or for ratios.
     pairs.
 16. No ratio is made from values in different segments, unless they have the same pathlength, or two
     that agree as a join's have to.
+17. In a checked run, a value that's under its floor by more than the allowance is always called
+    contradicted, and I'm told of it. Its floor is the corrected value that the next longer
+    pathlength in the folder would have if it read exactly the limit.
 
 ## Other rules
 - Two pathlengths "share" the wavelengths that both files have and where both readings are under the
@@ -71,8 +75,9 @@ spectrum or for ratios.
   such wavelength.
 - A baseline comes from the wavelengths that all the scans have, but is taken off all of its scan's
   readings, so also where a join is compared at a wavelength that a third file lacks.
-- A pathlength has one summary, even if its contradicted values are in several segments, or have
-  others between them.
+- A pathlength has one summary for each pathlength that contradicts it, even if those values are in
+  several segments, or have others between them. A value counts only in the summary of the
+  pathlength that its row names.
 - With `--ratio`, refused joins and contradictions are still reported, and the tool exits with 2 for
   them even if every pair has a ratio. A contradicted value is divided like any other.
 - Two values in one segment are already joined, so they can be divided even if their pathlengths

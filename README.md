@@ -63,17 +63,21 @@ than the *allowance*. Joins are judged by it too. It's the sum of:
   further from zero;
 - the noise, an absorbance as measured from 0 to 1, × 10 mm ÷ pathlength, once for each of the two.
 
-A value's *witness* is the next shorter pathlength in the folder.
+A value's *witness* is the next shorter pathlength in the folder. The next longer one, if there is
+one, is at or over the limit there. So the value has a *floor*, which is the corrected value that the
+longer pathlength would have if it read exactly the limit. The value is *ruled out* if it's under its
+floor by more than their allowance, before rounding.
 
 | Verdict | When |
 |-|-|
-| `confirmed` | The witness is under the limit there, and agrees. |
-| `contradicted` | The witness disagrees. Or it's at or over the limit, and then it has no value. |
-| `unchecked` | There's no shorter pathlength. |
+| `confirmed` | The witness is under the limit there and agrees, and the value isn't ruled out. |
+| `contradicted` | The witness disagrees. Or it's at or over the limit, and then it has no value. Failing those, the value is ruled out, and the row names the longer pathlength in the witness's place, with no value. |
+| `unchecked` | There's no shorter pathlength, and the value isn't ruled out. |
 
 A verdict never removes a value or cuts the spectrum. After any refused joins, the error output has
-a line for each pathlength with contradicted values, longest first, and the tool exits with 2 if
-there's either. Without `--baseline`, the run above refuses two joins, and then reports:
+a summary for each pathlength with contradicted values, longest first, and the tool exits with 2 if
+there's either. A pathlength may have two summaries: its witness's, and then the longer pathlength's.
+Without `--baseline`, the run above refuses two joins, and then reports:
 ```
 200 µm contradicts 1000 µm: 4 from 250.000 to 340.000 nm
 ```
@@ -252,15 +256,18 @@ For a checked run:
   right to the nearest millionth.
 - It's cut as a plain run is, but by corrected values and their allowance. A cut's reason gives the
   wavelength where the difference most exceeds the allowance (the lowest, on a tie).
-- Each value has the right witness and verdict. The witness's corrected value is given if the witness
-  is under the limit, and not otherwise.
-- Even once they're rounded, a confirmed value and its witness's are within the allowance, give or
-  take two millionths.
-- Each pathlength with contradicted values has one summary, longest first, and no other has one. It
-  gives the right witness, count, and lowest and highest wavelength.
+- Each value has the right verdict, which names the right pathlength. The witness's corrected value
+  is given if it's the one named and is under the limit, and not otherwise.
+- Even once they're rounded, a confirmed value and its witness's are within the allowance, and a
+  value that isn't contradicted is no further under its floor than the allowance, give or take two
+  millionths.
+- Each pathlength has one summary for each pathlength that its contradicted values name, and there
+  are no others. They're in the order above, and give the right count, and lowest and highest
+  wavelength.
 - With a baseline range, adding one amount to every reading of a scan changes no chosen pathlength,
   corrected value, verdict or join. That's so long as no reading crosses the limit, and the run
-  succeeds both before and after.
+  succeeds both before and after. The one exception is that the scan's own floor may rule out a value
+  in one run that's confirmed or unchecked in the other.
 
 For the ratios of either kind of run:
 - Each ratio is the quotient of the two values in that run's spectrum, to the nearest thousandth,
@@ -283,7 +290,7 @@ the files were all read at the same moment, so let the instrument finish writing
 - That `._` files don't change which problem is reported, if a folder has several.
 - Which reading is named if several in a baseline range are at or over the limit.
 - That adding an amount to a scan doesn't change whether or how a run with a baseline range fails,
-  or its summaries.
+  or any summary but that of its own floor.
 - That a value that's halfway between two millionths rounds to the even one.
 
 tests/model.tests also compares generated folders of up to seven scans with a slow model, for both

@@ -48,7 +48,8 @@ export fn normalize_folder(folder: Str, limit: LinearLimit, tolerance: Tolerance
 }
 
 // Reads the folder and chooses pathlengths as `normalize_folder` does, and gives each value a
-// corrected value and a verdict from the next shorter pathlength.
+// corrected value and a verdict from the next shorter pathlength. The next longer one is at or over
+// the limit, so it too contradicts a value that's too low for that.
 //
 // A corrected value has its scan's baseline taken off. That's the scan's mean over
 // `baseline_range`, or 0 if there's no range. Two corrected values agree if they differ by no more

@@ -11,7 +11,7 @@ import ./src/scans {
   Absorbance, LinearLimit, Micrometres, Reading, Scan, Scans, Tolerance, Wavelength, is_common,
 }
 import ./src/spectrum { Point, normalize }
-import ./src/verdict { is_next_longer, is_witness, judge }
+import ./src/verdict { Verdict, is_next_longer, is_ruled_out_by, is_witness, judge }
 
 // A checked run has a plain run's wavelengths, pathlengths and uncorrected values, wherever each of
 // them is cut.
@@ -60,7 +60,7 @@ pub proof fn a_confirmed_value_is_near_its_witness(
   limit: LinearLimit,
   comparison: Comparison,
 ) {
-  require is_common(scans, at)
+  require is_common(scans, at), choose(scans, at, limit) == choice
 
   claim if judge(scans, at, choice, limit, comparison) is :confirmed(witness, other) {
     value = comparison.correct(choice.reading, choice.pathlength)
@@ -110,6 +110,36 @@ pub proof fn a_value_far_under_its_floor_is_contradicted(
     beyond_noise * choice.pathlength * longer
       <= comparison.noise.units * 10_000 * 10_000 * (choice.pathlength + longer)
   }
+
+  if judge(scans, at, choice, limit, comparison) is :contradicted(..) { return }
+  prove scans[longer][at] >= limit
+  prove not is_ruled_out_by(longer, scans, at, choice, limit, comparison)
+
+  (a, b) = (choice.pathlength, longer)
+  value = comparison.correct(choice.reading, a).units
+  measured = (choice.reading.units - baseline_of(comparison, a).units) * 10_000
+  if at_limit * a <= measured * b {
+    rounding_nearly_keeps_order(floor, at_limit, b, value, measured, a)
+  } else {
+    rounding_adds_at_most_two(
+      value,
+      measured,
+      a,
+      floor,
+      at_limit,
+      b,
+      comparison.share.units,
+      comparison.tolerance.units * a * b + comparison.noise.units * 10_000 * (a + b),
+    )
+  }
+}
+
+// If x is p / a rounded and y is q / b rounded, and p / a isn't the greater, x is at most y + 1.
+proof fn rounding_nearly_keeps_order(x: Int, p: Int, a: Int, y: Int, q: Int, b: Int) {
+  require a > 0, b > 0, p * b <= q * a
+  require 2 * (x * a - p).abs() <= a, 2 * (y * b - q).abs() <= b
+
+  claim x <= y + 1
 }
 
 // If x is p / a rounded and y is q / b rounded, they're at most 2 further over their allowance than
@@ -137,7 +167,8 @@ proof fn rounding_adds_at_most_two(
 }
 
 // With a baseline range, adding an amount to every reading of a scan changes no corrected value,
-// verdict or judgment of a join, so long as no reading crosses the limit.
+// verdict or judgment of a join, so long as no reading crosses the limit. The one exception is that
+// it moves the floor that the scan sets.
 pub proof fn drift_changes_nothing(
   scans: Scans,
   moved: Scans,
@@ -305,12 +336,40 @@ proof fn alike_values(
   x = choose(scans, at, limit) else return
   y = choose(moved, at, limit) else return
   prove x.pathlength == y.pathlength
-  if judge(scans, at, x, limit, first) is :confirmed(witness, _) | :contradicted(witness, _) {
-    alike_readings(scans, first, moved, second, limit, x.pathlength, witness, at)
-    prove is_witness(witness, moved, y.pathlength)
-    prove judge(moved, at, y, limit, second) is :confirmed(other, _) | :contradicted(other, _)
-      and other == witness
+  if judge(scans, at, x, limit, first) is :confirmed(other, _) | :contradicted(other, _) {
+    alike_readings(scans, first, moved, second, limit, x.pathlength, other, at)
+    alike_neighbours(scans, first, moved, second, limit, x, y, other, at)
   }
+
+  if judge(moved, at, y, limit, second) is :confirmed(other, _) | :contradicted(other, _) {
+    alike_readings(scans, first, moved, second, limit, x.pathlength, other, at)
+    alike_neighbours(scans, first, moved, second, limit, x, y, other, at)
+  }
+}
+
+// Another pathlength has the same place in both runs, and unless it moved, sets the same floor.
+proof fn alike_neighbours(
+  scans: Scans,
+  first: Comparison,
+  moved: Scans,
+  second: Comparison,
+  limit: LinearLimit,
+  x: Choice,
+  y: Choice,
+  other: Micrometres,
+  at: Wavelength,
+) {
+  require are_alike(scans, first, moved, second, limit), is_common(scans, at), scans.has(other)
+  require choose(scans, at, limit) == x, choose(moved, at, limit) == y, x.pathlength == y.pathlength
+
+  claim is_witness(other, scans, x.pathlength) == is_witness(other, moved, x.pathlength)
+  claim is_next_longer(other, scans, x.pathlength) == is_next_longer(other, moved, x.pathlength)
+  claim if moved[other].get(at) == scans[other][at] {
+    is_ruled_out_by(other, scans, at, x, limit, first)
+      == is_ruled_out_by(other, moved, at, y, limit, second)
+  }
+
+  alike_readings(scans, first, moved, second, limit, x.pathlength, other, at)
 }
 
 spec fn has_same_value(
@@ -324,9 +383,20 @@ spec fn has_same_value(
   if not (is_common(scans, at) and is_common(moved, at)) { return false }
   x = choose(scans, at, limit) else return choose(moved, at, limit) is none
   y = choose(moved, at, limit) else return false
+  (before, after) = (judge(scans, at, x, limit, first), judge(moved, at, y, limit, second))
   x.pathlength == y.pathlength
     and first.correct(x.reading, x.pathlength) == second.correct(y.reading, y.pathlength)
-    and judge(scans, at, x, limit, first) == judge(moved, at, y, limit, second)
+    and (before == after or any longer, scan in scans {
+      is_next_longer(longer, scans, x.pathlength)
+        and moved.get(longer)?.get(at) != scan.get(at)
+        and (is_overruled(before, after, longer) or is_overruled(after, before, longer))
+    })
+}
+
+// Whether a value that's confirmed or unchecked in one run is contradicted by `longer` in the
+// other.
+spec fn is_overruled(one: Verdict, other: Verdict, longer: Micrometres) -> Bool {
+  one is not :contradicted(..) and other == :contradicted(longer, none)
 }
 
 proof fn alike_joins(

@@ -1,10 +1,10 @@
 // Builds a checked run's spectrum, which has a corrected value and a verdict beside each value.
 
-import ./choice { Choice }
+import ./choice { Choice, is_right_choice }
 import ./comparison { Comparison, is_corrected }
-import ./scans { Absorbance, LinearLimit, Micrometres, Scans, Wavelength, is_common, longest_first }
+import ./scans { Absorbance, LinearLimit, Micrometres, Scans, Wavelength, is_common }
 import ./spectrum { Point, RejectedJoin, Spectrum, normalize }
-import ./verdict { Verdict, is_right_verdict, is_witness, judge }
+import ./verdict { Verdict, is_right_verdict, judge }
 
 // A spectrum on the 10 mm scale, with a verdict on every value.
 pub data CheckedSpectrum {
@@ -13,7 +13,8 @@ pub data CheckedSpectrum {
   segments: List<List<CheckedPoint>>,
   // The join that was refused between each segment and the next.
   rejected_joins: List<RejectedJoin>,
-  // A summary for each pathlength that has contradicted values, longest first.
+  // The summaries of each pathlength that has contradicted values, longest first. It may have two:
+  // its witness's, and then the next longer pathlength's.
   contradictions: List<Summary>,
 }
 
@@ -32,9 +33,10 @@ pub data CheckedValue {
   verdict: Verdict,
 }
 
-// How many of one pathlength's values were contradicted, and the wavelengths that they span.
+// How many of one pathlength's values another contradicted, and the wavelengths that they span.
 pub data Summary {
   pathlength: Micrometres,
+  // The pathlength that their verdicts name. It's the longer one if they're under their floor.
   witness: Micrometres,
   count: Size,
   lowest: Wavelength,
@@ -52,7 +54,7 @@ pub fn check(scans: Scans, limit: LinearLimit, comparison: Comparison) -> Checke
   claim result.rejected_joins == plain.rejected_joins
   claim are_rightly_checked(result.segments, plain.segments, scans, limit, comparison)
 
-  claim are_right_summaries(result.contradictions, points, scans)
+  claim are_right_summaries(result.contradictions, points)
 
   Spectrum { segments, rejected_joins } = normalize(scans, limit, comparison)
   prove every segment in segments {
@@ -60,7 +62,7 @@ pub fn check(scans: Scans, limit: LinearLimit, comparison: Comparison) -> Checke
   }
 
   checked = check_segments(segments, scans, limit, comparison)
-  contradictions = summarize(checked.flat_map(segment => segment), scans)
+  contradictions = summarize(checked.flat_map(segment => segment))
   CheckedSpectrum { segments: checked, rejected_joins, contradictions }
 }
 
@@ -71,13 +73,10 @@ fn check_segments(
   comparison: Comparison,
 ) -> List<List<CheckedPoint>> {
   proved require every segment in segments {
-    every point in segment { is_from(point, scans) }
+    every point in segment { is_from(point, scans, limit) }
   }
 
   claim are_rightly_checked(result, segments, scans, limit, comparison)
-  claim every segment in result {
-    every point in segment { names_its_witness(point, scans) }
-  }
 
   segments.map(segment => segment.map(point => check_point(point, scans, limit, comparison)))
 }
@@ -88,10 +87,9 @@ fn check_point(
   limit: LinearLimit,
   comparison: Comparison,
 ) -> CheckedPoint {
-  proved require is_from(point, scans)
+  proved require is_from(point, scans, limit)
 
   claim is_rightly_checked(result, point, scans, limit, comparison)
-  claim names_its_witness(result, scans)
 
   value = point.choice.map(choice => CheckedValue {
     choice,
@@ -102,26 +100,24 @@ fn check_point(
   CheckedPoint { wavelength: point.wavelength, value }
 }
 
-fn summarize(points: [CheckedPoint], scans: Scans) -> List<Summary> {
-  proved require every point in points { names_its_witness(point, scans) }
+fn summarize(points: [CheckedPoint]) -> List<Summary> {
+  claim are_right_summaries(result, points)
 
-  claim are_right_summaries(result, points, scans)
-
-  var summaries = Map<Micrometres, Summary>()
+  var summaries = Map<(Micrometres, Micrometres), Summary>()
   for at, point in points {
-    invariant every pathlength: Micrometres {
-      if summaries.get(pathlength) is some(summary) {
-        summary.pathlength == pathlength and is_true_summary(summary, points[..at], scans)
-      } else {
-        every done in points[..at] { not is_contradicted(done, pathlength) }
-      }
+    invariant every key, summary in summaries {
+      key == (summary.pathlength, summary.witness) and is_true_summary(summary, points[..at])
+    }
+
+    invariant every done in points[..at] {
+      if contradiction_of(done) is some(key) { summaries.has(key) }
     }
 
     value = point.value else continue
     :contradicted(witness, _) = value.verdict else continue
 
     (pathlength, wavelength) = (value.choice.pathlength, point.wavelength)
-    edit summary = summaries.get_or_insert(pathlength, Summary {
+    edit summary = summaries.get_or_insert((pathlength, witness), Summary {
       pathlength,
       witness,
       count: 0,
@@ -134,26 +130,13 @@ fn summarize(points: [CheckedPoint], scans: Scans) -> List<Summary> {
     summary.highest = max(summary.highest, wavelength)
   }
 
-  pathlengths = longest_first(scans).filter(pathlength => summaries.has(pathlength))
-  prove every i in 1..pathlengths.size { pathlengths[i - 1] > pathlengths[i] }
-  ordered = pathlengths.map(pathlength => summaries[pathlength])
-  prove every i, pathlength in pathlengths { ordered[i].pathlength == pathlength }
-  prove every pathlength in pathlengths {
-    any summary in ordered { summary.pathlength == pathlength }
-  }
-
-  ordered
+  keys = summaries.keys().sorted_by(((pathlength, witness)) => (-Int(pathlength), witness))
+  keys.map(key => summaries[key])
 }
 
-spec fn is_from(point: Point, scans: Scans) -> Bool {
+spec fn is_from(point: Point, scans: Scans, limit: LinearLimit) -> Bool {
   is_common(scans, point.wavelength)
-    and if point.choice is some(choice) { scans.has(choice.pathlength) }
-}
-
-spec fn names_its_witness(point: CheckedPoint, scans: Scans) -> Bool {
-  if point.value is some(value) and value.verdict is :contradicted(witness, _) {
-    scans.has(value.choice.pathlength) and is_witness(witness, scans, value.choice.pathlength)
-  }
+    and is_right_choice(point.choice, scans, point.wavelength, limit)
 }
 
 spec fn are_rightly_checked(
@@ -188,35 +171,41 @@ spec fn is_rightly_checked(
     }
 }
 
-// Whether every contradicted value is in a summary, and the summaries are true and longest first.
-spec fn are_right_summaries(summaries: [Summary], points: [CheckedPoint], scans: Scans) -> Bool {
+// Whether every contradicted value is in a summary, and the summaries are true and in order.
+spec fn are_right_summaries(summaries: [Summary], points: [CheckedPoint]) -> Bool {
   every point in points {
-    if point.value is some(value) and value.verdict is :contradicted(..) {
-      any summary in summaries { summary.pathlength == value.choice.pathlength }
+    if contradiction_of(point) is not none {
+      any summary in summaries { is_counted_in(point, summary) }
     }
   }
-    and every summary in summaries { is_true_summary(summary, points, scans) }
-    and every i in 1..summaries.size { summaries[i - 1].pathlength > summaries[i].pathlength }
+    and every summary in summaries { is_true_summary(summary, points) }
+    and every i in 1..summaries.size { comes_before(summaries[i - 1], summaries[i]) }
 }
 
-spec fn is_true_summary(summary: Summary, points: [CheckedPoint], scans: Scans) -> Bool {
-  is_witness(summary.witness, scans, summary.pathlength)
-    and summary.count == points.count(point => is_contradicted(point, summary.pathlength))
+spec fn comes_before(a: Summary, b: Summary) -> Bool {
+  a.pathlength > b.pathlength or (a.pathlength == b.pathlength and a.witness < b.witness)
+}
+
+spec fn is_true_summary(summary: Summary, points: [CheckedPoint]) -> Bool {
+  summary.count == points.count(point => is_counted_in(point, summary))
     and any point in points {
-      is_contradicted(point, summary.pathlength) and point.wavelength == summary.lowest
+      is_counted_in(point, summary) and point.wavelength == summary.lowest
     }
     and any point in points {
-      is_contradicted(point, summary.pathlength) and point.wavelength == summary.highest
+      is_counted_in(point, summary) and point.wavelength == summary.highest
     }
     and every point in points {
-      if is_contradicted(point, summary.pathlength) {
-        summary.lowest <= point.wavelength <= summary.highest
-      }
+      if is_counted_in(point, summary) { summary.lowest <= point.wavelength <= summary.highest }
     }
 }
 
-spec fn is_contradicted(point: CheckedPoint, pathlength: Micrometres) -> Bool {
-  point.value is some(value)
-    and value.choice.pathlength == pathlength
-    and value.verdict is :contradicted(..)
+spec fn is_counted_in(point: CheckedPoint, summary: Summary) -> Bool {
+  contradiction_of(point) == (summary.pathlength, summary.witness)
+}
+
+// A contradicted value's pathlength, and the one that its verdict names.
+spec fn contradiction_of(point: CheckedPoint) -> (Micrometres, Micrometres)? {
+  value = point.value else return none
+  :contradicted(witness, _) = value.verdict else return none
+  (value.choice.pathlength, witness)
 }

@@ -46,6 +46,18 @@ pub fn Comparison.excess(
     - i128(@noise.units) * standard_pathlength * (i128(a) + i128(b))
 }
 
+// Whether the first corrected value is under the second by more than their allowance.
+pub fn Comparison.is_too_far_under(
+  self,
+  a_reading: Reading,
+  a: Micrometres,
+  b_reading: Reading,
+  b: Micrometres,
+) -> Bool {
+  i128(@net(a_reading, a).units) * i128(b) < i128(@net(b_reading, b).units) * i128(a)
+    and @excess(a_reading, a, b_reading, b) > 0
+}
+
 fn Comparison.net(self, reading: Reading, pathlength: Micrometres) -> NetReading {
   baseline = @baselines.get(pathlength) else return reading
   reading - baseline

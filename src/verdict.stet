@@ -1,17 +1,19 @@
-// Judges a value by its witness, which is the next shorter pathlength in the folder.
+// Judges a value by its witness, which is the next shorter pathlength in the folder, and by its
+// floor, which is the corrected value that the next longer one would have if it read the limit.
 
-import ./choice { Choice, is_linear }
+import ./choice { Choice, is_linear, is_right_choice }
 import ./comparison { Comparison, baseline_of, exact_excess, is_corrected }
 import ./scans { Absorbance, LinearLimit, Micrometres, Scans, Wavelength, is_common }
 
-// What the next shorter pathlength says of a value. `corrected` is the witness's corrected value.
+// What the pathlengths on either side say of a value. `corrected` is the witness's corrected value.
 pub type Verdict =
-  // The witness is under the limit, and agrees.
+  // The witness is under the limit, and agrees. The value isn't ruled out by its floor.
   | confirmed(witness: Micrometres, corrected: Absorbance)
   // The witness disagrees. Or it has no value because it's at or over the limit, though a shorter
-  // path shouldn't absorb more.
+  // path shouldn't absorb more. Failing those, the value is under its floor by more than the
+  // allowance, and the next longer pathlength is named in the witness's place, with no value.
   | contradicted(witness: Micrometres, corrected: Absorbance?)
-  // There's no shorter pathlength.
+  // There's no shorter pathlength, and the value isn't ruled out by its floor.
   | unchecked
 
 pub fn judge(
@@ -21,7 +23,7 @@ pub fn judge(
   limit: LinearLimit,
   comparison: Comparison,
 ) -> Verdict {
-  proved require is_common(scans, wavelength)
+  proved require is_common(scans, wavelength), is_right_choice(choice, scans, wavelength, limit)
 
   claim is_right_verdict(result, scans, wavelength, choice, limit, comparison)
 
@@ -29,6 +31,29 @@ pub fn judge(
   claim if result is :confirmed(by, value) | :contradicted(by, some(value)) {
     value == comparison.correct(scans[by][wavelength], by)
   }
+
+  verdict = ask_witness(scans, wavelength, choice, limit, comparison)
+  if verdict is :contradicted(..) { return verdict }
+
+  // This pathlength wasn't chosen, so it's at or over the limit. How far over can't be trusted.
+  longer = find_next_longer(scans, choice.pathlength) else return verdict
+  if comparison.is_too_far_under(choice.reading, choice.pathlength, limit, longer) {
+    :contradicted(longer, none)
+  } else {
+    verdict
+  }
+}
+
+fn ask_witness(
+  scans: Scans,
+  wavelength: Wavelength,
+  choice: Choice,
+  limit: LinearLimit,
+  comparison: Comparison,
+) -> Verdict {
+  proved require is_common(scans, wavelength)
+
+  claim is_witness_verdict(result, scans, wavelength, choice, limit, comparison)
 
   witness = find_witness(scans, choice.pathlength) else return :unchecked
   reading = scans[witness][wavelength]
@@ -54,6 +79,20 @@ fn find_witness(scans: Scans, pathlength: Micrometres) -> Micrometres? {
   }
 
   witness
+}
+
+fn find_next_longer(scans: Scans, pathlength: Micrometres) -> Micrometres? {
+  claim match result {
+    some(longer) => is_next_longer(longer, scans, pathlength)
+    none => every other, _ in scans { other <= pathlength }
+  }
+
+  var longer: Micrometres? = none
+  for other, _ in scans {
+    if other > pathlength and (longer is not some(found) or found > other) { longer = other }
+  }
+
+  longer
 }
 
 // Whether `verdict` is true of this value, as its type describes it.

@@ -47,3 +47,30 @@ test "a difference that rounding would hide still contradicts" {
   choice = Choice { pathlength: 10_000, reading: 33.333333, normalized: 33.333333 }
   expect judge(scans, 260, choice, 100, Comparison { tolerance: 0 }) == :contradicted(30, 33.333333)
 }
+
+test "a value may be under its floor by the allowance, and no more" {
+  // 1000 µm sets a floor of 15, whatever it reads.
+  at_1000: Reading = each(1.5, 900_000_000)
+  expect verdict_on(at_1000, 0.308, 0.0745) == :confirmed(50, 14.9)
+  expect verdict_on(at_1000, 0.307999, 0.0745) == :contradicted(1000, none)
+}
+
+test "only the next longer pathlength sets a floor, and its baseline is taken off" {
+  // 200 µm sets a floor of 74.5.
+  expect verdict_on(3, 2, 0.372) == :unchecked
+  expect verdict_on(3, 2, each(0.371999, 0.01, -0.5)) == :contradicted(200, none)
+}
+
+test "a witness's contradiction stands, even under the floor" {
+  expect verdict_on(3, 0.21, 0.15) == :contradicted(50, 30)
+  expect verdict_on(3, 0.21, 1.5) == :contradicted(50, none)
+}
+
+test "a floor is judged before rounding" {
+  // The floor is 33.333333 and a third.
+  scans: Scans =
+    Map.of_pairs([(30_000, Map.of_pairs([(260, 100)])), (10_000, Map.of_pairs([(260, 33.333333)]))])
+
+  choice = Choice { pathlength: 10_000, reading: 33.333333, normalized: 33.333333 }
+  expect judge(scans, 260, choice, 100, Comparison { tolerance: 0 }) == :contradicted(30_000, none)
+}

@@ -8,7 +8,7 @@ import ../src/baseline { BaselineRange }
 import ../src/checked { CheckedSpectrum }
 import ../src/ratio { Pair }
 import ../src/ratio_run { Ratios }
-import ../src/scans { Absorbance, Percent, Wavelength }
+import ../src/scans { Absorbance, Micrometres, Percent, Wavelength }
 import ../src/spectrum { Spectrum }
 
 with Fs, Disk, FileInfo, FileControl = FakeDisk.new()
@@ -388,15 +388,42 @@ test "a checked run gives the model's answer, and a plain run's values" (seed: I
     == plain.map(point => (point.wavelength, point.choice))
 }
 
-test "with a range, moving a whole scan changes no corrected value, verdict or join" (seed: Int) {
+// Returns a checked run's lines, as they'd be if the `moved` pathlength set no floor.
+fn ModelCheck.lines_without_floor(self, scans: [ModelScan], moved: Int) -> List<Text> {
+  var spectrum = @run() catch problem { return ["{problem}"] }
+  spectrum.contradictions.retain(it => not (it.witness == moved and it.pathlength < moved))
+  for edit segment in spectrum.segments {
+    for edit point in segment {
+      edit value = point.value else continue
+      chosen = value.choice.pathlength
+      if chosen > moved or value.verdict != :contradicted(Micrometres(moved), none) { continue }
+
+      shorter = scans.filter(scan => scan.pathlength < chosen)
+      value.verdict = if shorter.max_by(scan => scan.pathlength) is some(witness) {
+        i = point.wavelength.units / 1000 - 1
+        corrected = @corrected(scans, witness, i) else panic("it would have contradicted")
+        :confirmed(Micrometres(witness.pathlength), Absorbance.units(corrected))
+      } else {
+        :unchecked
+      }
+    }
+  }
+
+  checked_lines_of(spectrum)
+}
+
+test "with a range, moving a whole scan changes no value, verdict or join but by its floor" (
+  seed: Int,
+) {
   var rng = random.new(seed)
   var scans = random_drifting_drop(edit rng)
   check = ModelCheck { ..random_check(edit rng), range: (wavelength_count - 3, wavelength_count) }
   write_drop(scans, edit rng)
-  before = checked_lines_of(check.run()) catch problem { ["{problem}"] }
+  moved = rng.below(scans.size)
+  before = check.lines_without_floor(scans, scans[moved].pathlength)
 
   // The scan moves as far as it can each way, with no reading crossing the limit or reaching -1.
-  edit scan = scans[rng.below(scans.size)]
+  edit scan = scans[moved]
   readings = scan.readings.filter_map(reading => reading)
   down = readings.map(n => n - if n < limit { -999 } else { limit }).min() else return
   up = readings.filter(n => n < limit).map(n => limit - 1 - n).min() else 1000
@@ -404,8 +431,7 @@ test "with a range, moving a whole scan changes no corrected value, verdict or j
   scan.readings = scan.readings.map(reading => reading.map(n => n + amount))
 
   write_drop(scans, edit rng)
-  after = checked_lines_of(check.run()) catch problem { ["{problem}"] }
-  expect after == before
+  expect check.lines_without_floor(scans, scans[moved].pathlength) == before
 }
 
 // The model of ratios. A plain run's are those of a checked run that corrects and allows nothing.

@@ -221,15 +221,17 @@ fn a_huge_scan_can_switch_at_every_wavelength() {
     let refusal = Answer::NoRatio(Reason::NotJoined { first: 1000, second: 200 });
     assert!(stet::block_on(call).unwrap().answers == vec![refusal; WAVELENGTHS]);
 
-    // With a limit of 1.6 nothing switches, and every reading goes into a baseline.
+    // With a limit of 1.5, each value from 200 µm is under its floor. With 1.6 nothing switches, and
+    // every reading goes into a baseline.
     let whole = BaselineRange { from: "200".parse().unwrap(), to: "700".parse().unwrap() };
-    for (limit, range, expected) in
-        [("1.5", None, (WAVELENGTHS, WAVELENGTHS / 2)), ("1.6", Some(&whole), (1, WAVELENGTHS))]
-    {
+    for (limit, range, segments, summaries) in [
+        ("1.5", None, WAVELENGTHS, vec![(200, WAVELENGTHS / 2), (1000, WAVELENGTHS / 2)]),
+        ("1.6", Some(&whole), 1, vec![(200, WAVELENGTHS)]),
+    ] {
         let (folder, zero) = (folder.to_str().unwrap(), absorbance("0"));
         let call = check_folder(folder, absorbance(limit), zero, "3".parse().unwrap(), zero, range);
         let checked = stet::block_on(call).unwrap();
-        let [summary] = checked.contradictions.as_slice() else { panic!("expected one summary") };
-        assert_eq!((checked.segments.len(), summary.count), expected);
+        let counts = checked.contradictions.iter().map(|it| (it.witness, it.count)).collect();
+        assert_eq!((checked.segments.len(), counts), (segments, summaries));
     }
 }
