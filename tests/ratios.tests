@@ -1,4 +1,4 @@
-// The owner's cases for ratios. The limit is always 1.5, and the tolerance 0.1.
+// The owner's cases for ratios. The limit is always 1.5.
 
 import system { FakeDisk }
 import ../pathlength { check_folder, checked_folder_ratios, folder_ratios, normalize_folder }
@@ -124,4 +124,19 @@ test "a refused join is reported, and no ratio puts its two pathlengths together
   expect spectrum.rejected_joins.size == 2 and spectrum.contradictions.size == 1
   expect checked(pairs).rejected_joins == spectrum.rejected_joins
   expect checked(pairs).contradictions == spectrum.contradictions
+}
+
+fn strict(range: BaselineRange?, pairs: [Pair]) -> Ratios {
+  checked_folder_ratios("drop", 1.5, 0, 3, 0.008, range, pairs)
+}
+
+test "a contradicted value gives no ratio, and the first wavelength is looked at first" {
+  write_scan(1000, "260 1.45, 270 1.45, 280 1.1")
+  write_scan(200, "260 0.44, 270 0.4, 280 0.22")
+  expect texts(strict(none, [over(260, 280), over(280, 260), over(270, 260), over(280, 280)])) == [
+    "the value at 260.000 nm is contradicted",
+    "the value at 260.000 nm is contradicted",
+    "the value at 270.000 nm is contradicted",
+    "1.000",
+  ]
 }

@@ -341,13 +341,24 @@ const PURITY_CHECK: &str = "--check 3 0.008 --baseline 330 350 ";
 
 /// Asks for the pair that begins each row, after `check`, and expects just those rows.
 fn assert_ratios(folder: &str, check: &str, rows: &[&str], code: i32, errors: &str) {
+    let (options, csv) = ask_for(check, rows);
+    assert_eq!(run_with(folder, &options), (code, csv, errors.into()));
+}
+
+/// The same, with a tolerance of 0.
+fn assert_strict_ratios(folder: &str, check: &str, rows: &[&str], code: i32, errors: &str) {
+    let (options, csv) = ask_for(check, rows);
+    assert_eq!(run_strictly(folder, &options), (code, csv, errors.into()));
+}
+
+/// Returns the options that ask for these rows, and the CSV that has them.
+fn ask_for(check: &str, rows: &[&str]) -> (String, String) {
     let pairs = rows.iter().map(|row| {
         let cells: Vec<_> = row.split(',').map(|cell| cell.trim_end_matches(".000")).collect();
         format!("--ratio {} {}", cells[0], cells[1])
     });
     let options = check.to_string() + &pairs.collect::<Vec<_>>().join(" ");
-    let csv = format!("first_nm,second_nm,ratio,reason\n{}\n", rows.join("\n"));
-    assert_eq!(run_with(folder, &options), (code, csv, errors.into()));
+    (options, format!("first_nm,second_nm,ratio,reason\n{}\n", rows.join("\n")))
 }
 
 #[test]
@@ -412,6 +423,23 @@ fn ratios_hide_no_rejected_join_or_contradiction() {
     let folder = write_folder("ratio-contradicted", &scans);
     let summary = "200 µm contradicts 1000 µm: 1 from 260.000 to 260.000 nm\n";
     assert_ratios(&folder, "--check 0 0 ", &["260.000,280.000,1.800,"], 2, summary);
+}
+
+#[test]
+fn a_contradicted_value_gives_no_ratio() {
+    let scans = [(1000, "260 1.45\n280 1.1"), (200, "260 0.44\n280 0.22")];
+    let folder = write_folder("levelled-off", &scans);
+    let rows = [
+        "260.000,280.000,,the value at 260.000 nm is contradicted",
+        "280.000,260.000,,the value at 260.000 nm is contradicted",
+        "280.000,280.000,1.000,",
+    ];
+    let summary = "200 µm contradicts 1000 µm: 1 from 260.000 to 260.000 nm\n";
+    assert_strict_ratios(&folder, "--check 3 0.008 ", &rows, 2, summary);
+
+    let folder = write_folder("ratio-under-the-floor", &UNDER_THE_FLOOR);
+    let summary = "1000 µm contradicts 200 µm: 1 from 260.000 to 260.000 nm\n";
+    assert_strict_ratios(&folder, "--check 3 0.008 ", &rows[..1], 2, summary);
 }
 
 #[test]
