@@ -75,6 +75,13 @@ pub fn checked_ratios(
     if result.answers[i] is :ratio(ratio) { is_corrected_quotient(ratio, pair, run.segments) }
   }
 
+  // No ratio hides a contradiction.
+  claim every i, pair in pairs {
+    if result.answers[i] is :ratio(_) {
+      is_uncontradicted(run.segments, pair.first) and is_uncontradicted(run.segments, pair.second)
+    }
+  }
+
   claim is_withheld_only_for_a_join(result)
 
   spectrum = check(scans, limit, comparison)
@@ -210,5 +217,14 @@ spec fn has_corrected_value(
   opaque
   any points in segments {
     any point in points { point.wavelength == at and point.value?.corrected == value }
+  }
+}
+
+spec fn is_uncontradicted(segments: [List<CheckedPoint>], at: Wavelength) -> Bool {
+  opaque
+  any points in segments {
+    any point in points {
+      point.wavelength == at and point.value?.verdict is some(:confirmed(..) | :unchecked)
+    }
   }
 }

@@ -187,7 +187,7 @@ test "three scans with any of three wavelengths each give the model's answer" {
 
 // A checked run's options, and its model. Corrected values are whole millionths, the share is in
 // hundredths of a percent, and the range is of positions in a scan.
-data ModelCheck { share: Int, noise: Int, range: (Int, Int)? }
+data ModelCheck { share: Int, noise: Int, range: (Int, Int)?, is_checked: Bool = true }
 
 // Makes up a drop whose scans have drifted, and which hardly absorbs at its last three wavelengths.
 fn random_drifting_drop(edit rng: random.Rng) -> List<ModelScan> {
@@ -434,8 +434,9 @@ test "with a range, moving a whole scan changes no value, verdict or join but by
   expect check.lines_without_floor(scans, scans[moved].pathlength) == before
 }
 
-// The model of ratios. A plain run's are those of a checked run that corrects and allows nothing.
-const plain_run = ModelCheck { share: 0, noise: 0, range: none }
+// The model of ratios. A plain run corrects nothing, allows just the tolerance, and has no
+// verdicts.
+const plain_run = ModelCheck { share: 0, noise: 0, range: none, is_checked: false }
 
 fn ModelCheck.ratios(self, pairs: [Pair]) -> Ratios {
   (share, noise) = (Percent.units(@share), thousandths(@noise))
@@ -481,14 +482,21 @@ fn ModelCheck.expected_answer(self, scans: [ModelScan], i: Int, j: Int) -> Text 
     return "{a.pathlength} µm can't be joined to {b.pathlength} µm"
   }
 
+  if @is_checked {
+    for (scan, at) in [(a, i), (b, j)] {
+      if @objector(scans, scan, at) is not none {
+        return "the value at {at + 1}.000 nm is contradicted"
+      }
+    }
+  }
+
   "{nearest}"
 }
 
 test "every pair, in any order, gets the model's answer in both kinds of run" (seed: Int) {
   var rng = random.new(seed)
   scans = random_drifting_drop(edit rng)
-  is_checked = each(false, true)
-  check = if is_checked { random_check(edit rng) } else { plain_run }
+  check = each(plain_run, random_check(edit rng))
   write_drop(scans, edit rng)
 
   var positions =
@@ -496,7 +504,7 @@ test "every pair, in any order, gets the model's answer in both kinds of run" (s
   rng.shuffle(edit positions)
   pairs = positions.map(((i, j)) => Pair { first: Wavelength(i + 1), second: Wavelength(j + 1) })
 
-  ratios = (if is_checked {
+  ratios = (if check.is_checked {
     check.ratios(pairs)
   } else {
     folder_ratios("drop", 1.5, 0.1, pairs)
@@ -515,5 +523,5 @@ test "every pair, in any order, gets the model's answer in both kinds of run" (s
 
   spectrum = check.run()
   expect ratios.rejected_joins == spectrum.rejected_joins
-  expect ratios.contradictions == if is_checked { spectrum.contradictions } else { [] }
+  expect ratios.contradictions == if check.is_checked { spectrum.contradictions } else { [] }
 }
