@@ -40,6 +40,7 @@ spectrum or for ratios.
 17. In a checked run, a value that's under its floor by more than the allowance is always called
     contradicted, and I'm told of it. Its floor is the corrected value that the next longer
     pathlength in the folder would have if it read exactly the limit.
+18. A checked run never makes a ratio from a contradicted value.
 
 ## Other rules
 - Two pathlengths "share" the wavelengths that both files have and where both readings are under the
@@ -79,6 +80,6 @@ spectrum or for ratios.
   several segments, or have others between them. A value counts only in the summary of the
   pathlength that its row names.
 - With `--ratio`, refused joins and contradictions are still reported, and the tool exits with 2 for
-  them even if every pair has a ratio. A contradicted value is divided like any other.
+  them even if every pair has a ratio.
 - Two values in one segment are already joined, so they can be divided even if their pathlengths
   only agree by way of a third.

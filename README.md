@@ -106,6 +106,11 @@ A pair with no ratio gets the first of these reasons that applies, and the tool 
 3. `the ratio is too large`, if once rounded it's further from zero than 1,000,000.
 4. `200 µm can't be joined to 1000 µm`, if the values are in different segments, and come from two
    pathlengths that disagree or can't be compared. That's what samples/bubble gives for both pairs.
+5. `the value at 260.000 nm is contradicted`, in a checked run, looking at the first wavelength and
+   then at the second.
+
+An unchecked value is still divided, and a ratio doesn't say whether its values were unchecked. To
+find that out, print the spectrum.
 
 Refused joins and contradictions anywhere in the spectrum are still reported, and the tool exits with
 2 for them even if every pair has a ratio.
@@ -273,8 +278,9 @@ For the ratios of either kind of run:
 - Each ratio is the quotient of the two values in that run's spectrum, to the nearest thousandth,
   with halves going to the even digit. In a checked run, those are the corrected values.
 - Each pair gets one answer, in the order asked, and it's the one that it would get if asked alone.
-- A pair gets the first of the [four reasons](#ratios) that applies, and a ratio if none does. It's
+- A pair gets the first of the [five reasons](#ratios) that applies, and a ratio if none does. It's
   only told that two pathlengths can't be joined if the run refused some join.
+- A checked run makes no ratio from a contradicted value.
 - The answers come with all of that run's refused joins and contradictions.
 
 The proofs rely on Stet's standard library, such as for reading a decimal number, and on the names

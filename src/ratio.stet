@@ -30,6 +30,8 @@ pub type Reason =
   // The spectrum is cut between the two values, and their pathlengths don't agree. A ratio would
   // join them in one number.
   | not_joined(first: Micrometres, second: Micrometres)
+  // A checked run contradicts the value here. The first wavelength is looked at before the second.
+  | contradicted(wavelength: Wavelength)
 
 Reason is Shown {
   fn text(self) -> Text {
@@ -39,12 +41,19 @@ Reason is Shown {
       :not_over_zero(wavelength) => "the value at {wavelength} nm isn't over 0"
       :too_large => "the ratio is too large"
       :not_joined(first, second) => "{first} µm can't be joined to {second} µm"
+      :contradicted(wavelength) => "the value at {wavelength} nm is contradicted"
     }
   }
 }
 
 // What a ratio needs to know of one value in a spectrum.
-pub data Value { segment: Size, pathlength: Micrometres, absorbance: Absorbance }
+pub data Value {
+  segment: Size,
+  pathlength: Micrometres,
+  absorbance: Absorbance,
+  // Only a checked run can find this.
+  is_contradicted: Bool = false,
+}
 
 // Each wavelength of a spectrum, and its value if it has one.
 pub type Values = Map<Wavelength, Value?>
@@ -94,10 +103,17 @@ fn answer_pair(
   ratio = divide(first.absorbance, second.absorbance) else return :no_ratio(:too_large)
 
   (a, b) = (first.pathlength, second.pathlength)
-  if first.segment == second.segment or a == b { return :ratio(ratio) }
-  agrees =
-    compared.get_or_insert_by((a, b), () => find_mismatch(scans, a, b, limit, comparison) is none)
-  if agrees { :ratio(ratio) } else { :no_ratio(:not_joined(a, b)) }
+  is_joined = first.segment == second.segment
+    or a == b
+    or compared.get_or_insert_by(
+      (a, b),
+      () => find_mismatch(scans, a, b, limit, comparison) is none,
+    )
+  if not is_joined { return :no_ratio(:not_joined(a, b)) }
+
+  if first.is_contradicted { return :no_ratio(:contradicted(pair.first)) }
+  if second.is_contradicted { return :no_ratio(:contradicted(pair.second)) }
+  :ratio(ratio)
 }
 
 // Returns none if the quotient is too large.
@@ -163,6 +179,10 @@ spec fn is_right_answer(
       and first.pathlength != second.pathlength
       and not agree(scans, first.pathlength, second.pathlength, limit, comparison) {
     answer == :no_ratio(:not_joined(first.pathlength, second.pathlength))
+  } else if first.is_contradicted {
+    answer == :no_ratio(:contradicted(pair.first))
+  } else if second.is_contradicted {
+    answer == :no_ratio(:contradicted(pair.second))
   } else {
     answer is :ratio(ratio) and is_quotient(ratio, first.absorbance, second.absorbance)
   }

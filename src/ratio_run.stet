@@ -133,6 +133,12 @@ fn corrected_values(segments: [List<CheckedPoint>]) -> Values {
     if entry is some(value) { has_corrected_value(segments, wavelength, value.absorbance) }
   }
 
+  claim every wavelength, entry in result {
+    if entry is some(value) and not value.is_contradicted {
+      is_uncontradicted(segments, wavelength)
+    }
+  }
+
   claim every points in segments {
     every point in points { result.has(point.wavelength) }
   }
@@ -152,6 +158,7 @@ fn corrected_values(segments: [List<CheckedPoint>]) -> Values {
         segment,
         pathlength: value.choice.pathlength,
         absorbance: value.corrected,
+        is_contradicted: value.verdict is :contradicted(..),
       })
     }
   }
@@ -165,6 +172,7 @@ spec fn is_plain_value(entry: Value?, point: Point, segment: Int) -> Bool {
     and value.segment == segment
     and value.pathlength == choice.pathlength
     and value.absorbance == choice.normalized
+    and not value.is_contradicted
 }
 
 spec fn is_corrected_value(entry: Value?, point: CheckedPoint, segment: Int) -> Bool {
@@ -173,6 +181,7 @@ spec fn is_corrected_value(entry: Value?, point: CheckedPoint, segment: Int) -> 
     and value.segment == segment
     and value.pathlength == checked.choice.pathlength
     and value.absorbance == checked.corrected
+    and value.is_contradicted == (checked.verdict is :contradicted(..))
 }
 
 // Whether a run with no refused join gives only the reasons that are about the values themselves.

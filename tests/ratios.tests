@@ -117,9 +117,13 @@ test "a refused join is reported, and no ratio puts its two pathlengths together
   expect texts(plain(pairs)) == [refused[0], refused[1], "0.893", refused[0]]
   expect plain(pairs).rejected_joins == normalize_folder("drop", 1.5, 0.1).rejected_joins
 
-  // The ticket's reasons come first, and a contradicted value still has a ratio.
-  expect texts(checked(pairs))
-    == [refused[0], refused[1], "0.889", "the value at 340.000 nm isn't over 0"]
+  // 230 and 280 nm are contradicted, but every other reason comes before that one.
+  expect texts(checked(pairs)) == [
+    refused[0],
+    refused[1],
+    "the value at 230.000 nm is contradicted",
+    "the value at 340.000 nm isn't over 0",
+  ]
   spectrum = check_folder("drop", 1.5, 0.1, 3, 0.008, BaselineRange { from: 330, to: 350 })
   expect spectrum.rejected_joins.size == 2 and spectrum.contradictions.size == 1
   expect checked(pairs).rejected_joins == spectrum.rejected_joins

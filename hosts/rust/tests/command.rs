@@ -417,12 +417,16 @@ fn ratios_hide_no_rejected_join_or_contradiction() {
     assert_ratios("bubble", "", &["230.000,280.000,0.910,"], 2, &joins);
 
     let (_, _, both) = run_with("drift", "--check 0 0");
-    assert_ratios("drift", "--check 0 0 ", &["250.000,270.000,1.190,"], 2, &both);
+    let rows = ["250.000,270.000,,the value at 250.000 nm is contradicted"];
+    assert_ratios("drift", "--check 0 0 ", &rows, 2, &both);
+    assert_ratios("drift", "--check 0 0 ", &["260.000,260.000,1.000,"], 2, &both);
 
     let scans = [(1000, "260 0.9\n280 0.5"), (200, "260 0.2\n280 0.1")];
     let folder = write_folder("ratio-contradicted", &scans);
     let summary = "200 µm contradicts 1000 µm: 1 from 260.000 to 260.000 nm\n";
-    assert_ratios(&folder, "--check 0 0 ", &["260.000,280.000,1.800,"], 2, summary);
+    let rows = ["260.000,280.000,,the value at 260.000 nm is contradicted"];
+    assert_ratios(&folder, "--check 0 0 ", &rows, 2, summary);
+    assert_ratios(&folder, "--check 0 0 ", &["280.000,280.000,1.000,"], 2, summary);
 }
 
 #[test]
