@@ -144,3 +144,25 @@ test "a contradicted value gives no ratio, and the first wavelength is looked at
     "1.000",
   ]
 }
+
+test "the second reading, less its baseline, has to be over the noise at any pathlength" {
+  write_scan(each(50, 1000, 20_000), "260 0.066, 270 0.058001, 280 0.058, 340 0.05")
+  pairs = [over(260, 280), over(260, 270), over(280, 260), over(260, 340)]
+  expect texts(strict(BaselineRange { from: 330, to: 350 }, pairs)) == [
+    "the value at 280.000 nm is within the noise",
+    "2.000",
+    "0.500",
+    "the value at 340.000 nm isn't over 0",
+  ]
+}
+
+test "being within the noise is the last reason of all" {
+  write_scan(1000, "260 1.4, 270 0.001, 280 0.001, 290 0.000001")
+  write_scan(200, "260 0.44, 270 0.1, 280 0, 290 0")
+  expect texts(strict(none, [over(260, 290), over(260, 280), over(280, 270), over(280, 280)])) == [
+    "the ratio is too large",
+    "the value at 260.000 nm is contradicted",
+    "the value at 270.000 nm is contradicted",
+    "the value at 280.000 nm is within the noise",
+  ]
+}

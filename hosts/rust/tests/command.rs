@@ -447,6 +447,28 @@ fn a_contradicted_value_gives_no_ratio() {
 }
 
 #[test]
+fn a_blank_gives_no_ratio_in_a_checked_run() {
+    let scans = [(1000, "260 0.002\n280 0.001"), (200, "260 -0.001\n280 0.002")];
+    let folder = write_folder("blank", &scans);
+    let rows = ["260.000,280.000,,the value at 280.000 nm is within the noise"];
+    assert_strict_ratios(&folder, "--check 3 0.008 ", &rows, 2, "");
+    assert_strict_ratios(&folder, "", &["260.000,280.000,2.000,"], 0, "");
+}
+
+#[test]
+fn only_the_second_value_has_to_be_over_the_noise() {
+    let scan = "260 0.066\n270 0.058001\n280 0.058\n340 0.05";
+    let folder = write_folder("on-the-noise", &[(1000, scan)]);
+    let rows = [
+        "260.000,280.000,,the value at 280.000 nm is within the noise",
+        "260.000,270.000,2.000,",
+        "280.000,260.000,0.500,",
+        "260.000,340.000,,the value at 340.000 nm isn't over 0",
+    ];
+    assert_strict_ratios(&folder, PURITY_CHECK, &rows, 2, "");
+}
+
+#[test]
 fn output_that_cannot_be_written_is_a_failure_for_ratios_too() {
     let args = ["bubble", "1.5", "0.1", "--ratio", "230", "280"];
     let output = tool(&args).stdout(unwritable()).output().unwrap();
