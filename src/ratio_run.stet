@@ -1,7 +1,7 @@
 // Makes a run's spectrum, and answers pairs of wavelengths from it.
 
 import ./checked { CheckedPoint, Summary, check }
-import ./comparison { Comparison }
+import ./comparison { Comparison, baseline_of }
 import ./ratio { Answer, Pair, Ratio, Value, Values, answer_pairs, are_right_answers, is_quotient }
 import ./scans { Absorbance, LinearLimit, Scans, Tolerance, Wavelength }
 import ./spectrum { Point, RejectedJoin, normalize }
@@ -80,6 +80,11 @@ pub fn checked_ratios(
     if result.answers[i] is :ratio(_) {
       is_uncontradicted(run.segments, pair.first) and is_uncontradicted(run.segments, pair.second)
     }
+  }
+
+  // No ratio is a division by what may be just noise.
+  claim every i, pair in pairs {
+    if result.answers[i] is :ratio(_) { is_over_noise(run.segments, pair.second, comparison) }
   }
 
   claim is_withheld_only_for_a_join(result)
@@ -234,6 +239,21 @@ spec fn is_uncontradicted(segments: [List<CheckedPoint>], at: Wavelength) -> Boo
   any points in segments {
     any point in points {
       point.wavelength == at and point.value?.verdict is some(:confirmed(..) | :unchecked)
+    }
+  }
+}
+
+spec fn is_over_noise(
+  segments: [List<CheckedPoint>],
+  at: Wavelength,
+  comparison: Comparison,
+) -> Bool {
+  opaque
+  any points in segments {
+    any point in points {
+      point.wavelength == at
+        and point.value?.choice is some(choice)
+        and choice.reading > baseline_of(comparison, choice.pathlength) + comparison.noise
     }
   }
 }

@@ -488,6 +488,10 @@ fn ModelCheck.expected_answer(self, scans: [ModelScan], i: Int, j: Int) -> Text 
         return "the value at {at + 1}.000 nm is contradicted"
       }
     }
+
+    if y <= @noise * 1000 * 10_000 / b.pathlength {
+      return "the value at {j + 1}.000 nm is within the noise"
+    }
   }
 
   "{nearest}"
