@@ -40,7 +40,8 @@ spectrum or for ratios.
 17. In a checked run, a value that's under its floor by more than the allowance is always called
     contradicted, and I'm told of it. Its floor is the corrected value that the next longer
     pathlength in the folder would have if it read exactly the limit.
-18. A checked run never makes a ratio from a contradicted value.
+18. A checked run never makes a ratio from a contradicted value, or divides by one that's within the
+    noise, which is one whose reading, less its baseline, is no more than the noise.
 
 ## Other rules
 - Two pathlengths "share" the wavelengths that both files have and where both readings are under the

@@ -108,9 +108,13 @@ A pair with no ratio gets the first of these reasons that applies, and the tool 
    pathlengths that disagree or can't be compared. That's what samples/bubble gives for both pairs.
 5. `the value at 260.000 nm is contradicted`, in a checked run, looking at the first wavelength and
    then at the second.
+6. `the value at 280.000 nm is within the noise`, in a checked run, if the second wavelength's chosen
+   reading, less its baseline, is no more than the noise. The first value may be as small as it likes.
 
-An unchecked value is still divided, and a ratio doesn't say whether its values were unchecked. To
-find that out, print the spectrum.
+The last two have their limits. An unchecked value is still divided, and a ratio doesn't say whether
+its values were unchecked, so print the spectrum to find out. A value that's little over the noise
+gives only a rough ratio, though it's printed to 3 places. A plain run has no verdicts and knows of no
+noise, so it gives neither reason, and can give a blank a ratio.
 
 Refused joins and contradictions anywhere in the spectrum are still reported, and the tool exits with
 2 for them even if every pair has a ratio.
@@ -278,9 +282,10 @@ For the ratios of either kind of run:
 - Each ratio is the quotient of the two values in that run's spectrum, to the nearest thousandth,
   with halves going to the even digit. In a checked run, those are the corrected values.
 - Each pair gets one answer, in the order asked, and it's the one that it would get if asked alone.
-- A pair gets the first of the [five reasons](#ratios) that applies, and a ratio if none does. It's
+- A pair gets the first of the [six reasons](#ratios) that applies, and a ratio if none does. It's
   only told that two pathlengths can't be joined if the run refused some join.
-- A checked run makes no ratio from a contradicted value.
+- A checked run makes no ratio from a contradicted value, and never divides by one that's within the
+  noise.
 - The answers come with all of that run's refused joins and contradictions.
 
 The proofs rely on Stet's standard library, such as for reading a decimal number, and on the names

@@ -131,9 +131,9 @@ export fn folder_ratios(
 // Makes the spectrum that `check_folder` does, and divides its corrected values as `folder_ratios`
 // divides plain ones.
 //
-// A pair with a contradicted value gets no ratio, but an unchecked value is divided like any other.
-// A contradiction casts doubt on the whole drop, so look at `contradictions` as well as
-// `rejected_joins`.
+// A pair gets no ratio if either value is contradicted, or the second is within the noise. An
+// unchecked value is divided like any other. A contradiction casts doubt on the whole drop, so look
+// at `contradictions` as well as `rejected_joins`.
 export fn checked_folder_ratios(
   folder: Str,
   limit: LinearLimit,

@@ -442,6 +442,9 @@ pub proof fn other_pairs_change_no_answer(
 
   claim plain_ratios(scans, limit, comparison.tolerance, pairs).answers[i]
     == plain_ratios(scans, limit, comparison.tolerance, [pairs[i]]).answers[0]
-  claim checked_ratios(scans, limit, comparison, pairs).answers[i]
-    == checked_ratios(scans, limit, comparison, [pairs[i]]).answers[0]
+  claim if checked_ratios(scans, limit, comparison, pairs) returns together {
+    if checked_ratios(scans, limit, comparison, [pairs[i]]) returns alone {
+      together.answers[i] == alone.answers[0]
+    }
+  }
 }

@@ -58,6 +58,11 @@ pub fn Comparison.is_too_far_under(
     and @excess(a_reading, a, b_reading, b) > 0
 }
 
+// Whether a reading, less its baseline, is no more than the noise.
+pub fn Comparison.is_within_noise(self, reading: Reading, pathlength: Micrometres) -> Bool {
+  @net(reading, pathlength) <= @noise
+}
+
 fn Comparison.net(self, reading: Reading, pathlength: Micrometres) -> NetReading {
   baseline = @baselines.get(pathlength) else return reading
   reading - baseline

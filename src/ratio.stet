@@ -32,6 +32,9 @@ pub type Reason =
   | not_joined(first: Micrometres, second: Micrometres)
   // A checked run contradicts the value here. The first wavelength is looked at before the second.
   | contradicted(wavelength: Wavelength)
+  // In a checked run, the second wavelength's reading, less its baseline, is no more than the
+  // noise.
+  | within_noise(wavelength: Wavelength)
 
 Reason is Shown {
   fn text(self) -> Text {
@@ -42,6 +45,7 @@ Reason is Shown {
       :too_large => "the ratio is too large"
       :not_joined(first, second) => "{first} µm can't be joined to {second} µm"
       :contradicted(wavelength) => "the value at {wavelength} nm is contradicted"
+      :within_noise(wavelength) => "the value at {wavelength} nm is within the noise"
     }
   }
 }
@@ -51,8 +55,9 @@ pub data Value {
   segment: Size,
   pathlength: Micrometres,
   absorbance: Absorbance,
-  // Only a checked run can find this.
+  // Only a checked run can find these.
   is_contradicted: Bool = false,
+  is_within_noise: Bool = false,
 }
 
 // Each wavelength of a spectrum, and its value if it has one.
@@ -113,6 +118,7 @@ fn answer_pair(
 
   if first.is_contradicted { return :no_ratio(:contradicted(pair.first)) }
   if second.is_contradicted { return :no_ratio(:contradicted(pair.second)) }
+  if second.is_within_noise { return :no_ratio(:within_noise(pair.second)) }
   :ratio(ratio)
 }
 
@@ -183,6 +189,8 @@ spec fn is_right_answer(
     answer == :no_ratio(:contradicted(pair.first))
   } else if second.is_contradicted {
     answer == :no_ratio(:contradicted(pair.second))
+  } else if second.is_within_noise {
+    answer == :no_ratio(:within_noise(pair.second))
   } else {
     answer is :ratio(ratio) and is_quotient(ratio, first.absorbance, second.absorbance)
   }

@@ -66,11 +66,12 @@ pub fn checked_ratios(
   claim are_right_answers(
     result.answers,
     pairs,
-    corrected_values(run.segments),
+    corrected_values(run.segments, comparison),
     scans,
     limit,
     comparison,
   )
+
   claim every i, pair in pairs {
     if result.answers[i] is :ratio(ratio) { is_corrected_quotient(ratio, pair, run.segments) }
   }
@@ -95,8 +96,9 @@ pub fn checked_ratios(
     every point in segment { plain.flat_map(part => part).has(point) }
   }
 
+  values = corrected_values(spectrum.segments, comparison)
   Ratios {
-    answers: answer_pairs(pairs, corrected_values(spectrum.segments), scans, limit, comparison),
+    answers: answer_pairs(pairs, values, scans, limit, comparison),
     rejected_joins: take spectrum.rejected_joins,
     contradictions: take spectrum.contradictions,
   }
@@ -133,7 +135,7 @@ fn plain_values(segments: [List<Point>]) -> Values {
   values
 }
 
-fn corrected_values(segments: [List<CheckedPoint>]) -> Values {
+fn corrected_values(segments: [List<CheckedPoint>], comparison: Comparison) -> Values {
   claim every wavelength, entry in result {
     if entry is some(value) { has_corrected_value(segments, wavelength, value.absorbance) }
   }
@@ -144,6 +146,12 @@ fn corrected_values(segments: [List<CheckedPoint>]) -> Values {
     }
   }
 
+  claim every wavelength, entry in result {
+    if entry is some(value) and not value.is_within_noise {
+      is_over_noise(segments, wavelength, comparison)
+    }
+  }
+
   claim every points in segments {
     every point in points { result.has(point.wavelength) }
   }
@@ -151,7 +159,7 @@ fn corrected_values(segments: [List<CheckedPoint>]) -> Values {
   claim every wavelength, entry in result {
     any segment, points in segments {
       any point in points {
-        point.wavelength == wavelength and is_corrected_value(entry, point, segment)
+        point.wavelength == wavelength and is_corrected_value(entry, point, segment, comparison)
       }
     }
   }
@@ -164,6 +172,7 @@ fn corrected_values(segments: [List<CheckedPoint>]) -> Values {
         pathlength: value.choice.pathlength,
         absorbance: value.corrected,
         is_contradicted: value.verdict is :contradicted(..),
+        is_within_noise: comparison.is_within_noise(value.choice.reading, value.choice.pathlength),
       })
     }
   }
@@ -178,15 +187,23 @@ spec fn is_plain_value(entry: Value?, point: Point, segment: Int) -> Bool {
     and value.pathlength == choice.pathlength
     and value.absorbance == choice.normalized
     and not value.is_contradicted
+    and not value.is_within_noise
 }
 
-spec fn is_corrected_value(entry: Value?, point: CheckedPoint, segment: Int) -> Bool {
+spec fn is_corrected_value(
+  entry: Value?,
+  point: CheckedPoint,
+  segment: Int,
+  comparison: Comparison,
+) -> Bool {
   value = entry else return point.value is none
   point.value is some(checked)
     and value.segment == segment
     and value.pathlength == checked.choice.pathlength
     and value.absorbance == checked.corrected
     and value.is_contradicted == (checked.verdict is :contradicted(..))
+    and value.is_within_noise
+      == (checked.choice.reading - baseline_of(comparison, value.pathlength) <= comparison.noise)
 }
 
 // Whether a run with no refused join gives only the reasons that are about the values themselves.
