@@ -335,6 +335,38 @@ fn a_witness_comes_before_a_floor_in_a_row_and_among_the_summaries() {
     assert_eq!(run_strictly(&folder, "--check 3 0.008"), (2, csv, summaries.into()));
 }
 
+#[test]
+fn a_drop_that_is_too_strong_is_reported_and_changes_the_exit_code() {
+    let scans = [(1000, "260 3\n280 3\n340 0.01"), (200, "260 2\n280 1.2\n340 0.002")];
+    let folder = write_folder("too-strong", &scans);
+    let warning = "no pathlength is under the limit: 1 from 260.000 to 260.000 nm\n";
+    let csv = "segment,wavelength_nm,pathlength_um,absorbance_10mm
+1,260.000,,
+1,280.000,200,60.000000
+1,340.000,1000,0.100000
+";
+    assert_eq!(run_strictly(&folder, ""), (2, csv.into(), warning.into()));
+
+    let csv = format!(
+        "{CHECKED_COLUMNS}
+1,260.000,,,,,,
+1,280.000,200,60.000000,60.000000,unchecked,,
+1,340.000,1000,0.100000,0.100000,confirmed,200,0.100000
+"
+    );
+    assert_eq!(run_strictly(&folder, "--check 3 0.008"), (2, csv, warning.into()));
+
+    let dark = write_folder("all-too-strong", &[(1000, "260 3\n280 3")]);
+    let warning = "no pathlength is under the limit: 2 from 260.000 to 280.000 nm\n";
+    for check in ["", "--check 3 0.008 "] {
+        let (code, _, errors) = run_strictly(&dark, check);
+        assert_eq!((code, errors.as_str()), (2, warning));
+
+        assert_strict_ratios(&folder, check, &["280.000,280.000,1.000,"], 0, "");
+        assert_strict_ratios(&folder, check, &["260.000,280.000,,260.000 nm has no value"], 2, "");
+    }
+}
+
 const PURITY_1000: (u32, &str) = (1000, "230 1.25\n260 2.55\n280 1.4\n340 0.05");
 const PURITY_200: (u32, &str) = (200, "230 0.25\n260 0.51\n280 0.28\n340 0.01");
 const PURITY_CHECK: &str = "--check 3 0.008 --baseline 330 350 ";
