@@ -367,6 +367,44 @@ fn a_drop_that_is_too_strong_is_reported_and_changes_the_exit_code() {
     }
 }
 
+/// Tries every way in which three wavelengths can be sound, saturated, contradicted or missing.
+#[test]
+fn a_spectrum_passes_only_if_its_csv_shows_nothing_wrong() {
+    // What 1000 µm and 200 µm read.
+    const READINGS: [(&str, &str); 5] =
+        [("1", "0.2"), ("3", "0.6"), ("1", "0.3"), ("3", "0.2"), ("3", "1.5")];
+
+    for case in 0..READINGS.len().pow(3) {
+        let (mut long, mut short) = (String::new(), String::new());
+        for (place, wavelength) in (0..).zip(["280", "90.5", "1000"]) {
+            let readings = READINGS[case / READINGS.len().pow(place) % READINGS.len()];
+            long += &format!("{wavelength} {}\n", readings.0);
+            short += &format!("{wavelength} {}\n", readings.1);
+        }
+        let folder = write_folder("every-fault", &[(1000, &long), (200, &short)]);
+
+        for check in ["", "--check 3 0.008"] {
+            let (code, csv, errors) = run_strictly(&folder, check);
+            let rows: Vec<Vec<_>> =
+                csv.lines().skip(1).map(|row| row.split(',').collect()).collect();
+            let is_sound = rows
+                .iter()
+                .all(|row| row[0] == "1" && !row[3].is_empty() && !row.contains(&"contradicted"));
+            let expected = (3, if is_sound { 0 } else { 2 }, is_sound);
+            assert_eq!((rows.len(), code, errors.is_empty()), expected, "{csv}");
+
+            let missing: Vec<_> = rows.iter().filter(|row| row[3].is_empty()).collect();
+            let warnings = errors.matches("no pathlength").count();
+            assert_eq!(warnings, usize::from(!missing.is_empty()), "{csv}");
+            if let (Some(first), Some(last)) = (missing.first(), missing.last()) {
+                let span = format!("{} from {} to {} nm", missing.len(), first[1], last[1]);
+                let warning = format!("no pathlength is under the limit: {span}");
+                assert_eq!(errors.lines().last(), Some(warning.as_str()));
+            }
+        }
+    }
+}
+
 const PURITY_1000: (u32, &str) = (1000, "230 1.25\n260 2.55\n280 1.4\n340 0.05");
 const PURITY_200: (u32, &str) = (200, "230 0.25\n260 0.51\n280 0.28\n340 0.01");
 const PURITY_CHECK: &str = "--check 3 0.008 --baseline 330 350 ";
