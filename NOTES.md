@@ -42,6 +42,7 @@ spectrum or for ratios.
     pathlength in the folder would have if it read exactly the limit.
 18. A checked run never makes a ratio from a contradicted value, or divides by one that's within the
     noise, which is one whose reading, less its baseline, is no more than the noise.
+19. If the tool prints a spectrum in which any wavelength has no value, it tells me, and exits with 2.
 
 ## Other rules
 - Two pathlengths "share" the wavelengths that both files have and where both readings are under the

@@ -34,6 +34,13 @@ segment,wavelength_nm,pathlength_um,absorbance_10mm
 With samples/bubble, it prints three segments, reports two rejected joins, and exits with 2. An
 error exits with 1.
 
+If a drop is too strong for every pathlength at some wavelengths, their rows have no value. Plain or
+checked, the tool then exits with 2, and ends its error output with how many there are, and the lowest
+and highest. The library returns such a spectrum like any other.
+```
+no pathlength is under the limit: 2 from 260.000 to 280.000 nm
+```
+
 ## A checked run
 After the three arguments, add `--check SHARE NOISE`, and optionally `--baseline FROM TO`. Start with
 a tolerance of 0, a share of 3, four standard deviations of your instrument's noise, and a baseline
@@ -117,7 +124,8 @@ gives only a rough ratio, though it's printed to 3 places. A plain run has no ve
 noise, so it gives neither reason, and can give a blank a ratio.
 
 Refused joins and contradictions anywhere in the spectrum are still reported, and the tool exits with
-2 for them even if every pair has a ratio.
+2 for them even if every pair has a ratio. A wavelength with no value isn't reported, and matters only
+to a pair that needs it.
 
 ## Call it from Rust
 Add `stet_pathlength = { path = "dist/rust" }` to your dependencies, with the path to that folder.

@@ -7,8 +7,8 @@ use std::str::FromStr;
 
 use stet_pathlength::{
     check_folder, checked_folder_ratios, folder_ratios, normalize_folder, stet, Absorbance, Answer,
-    BaselineRange, CheckedSpectrum, CheckedValue, Mismatch, Pair, Percent, RejectedJoin, Spectrum,
-    Summary, Verdict,
+    BaselineRange, CheckedSpectrum, CheckedValue, Mismatch, Nanometres, Pair, Percent,
+    RejectedJoin, Spectrum, Summary, Verdict,
 };
 
 const USAGE: &str = "usage: normalize-scans FOLDER LIMIT TOLERANCE \
@@ -16,8 +16,8 @@ const USAGE: &str = "usage: normalize-scans FOLDER LIMIT TOLERANCE \
 
 const COLUMNS: &str = "segment,wavelength_nm,pathlength_um,absorbance_10mm";
 
-/// The exit code when a CSV was printed, but a join was refused, a value contradicted or a pair
-/// given no ratio.
+/// The exit code when a CSV was printed, but a join was refused, a value contradicted, a printed
+/// wavelength given no value or a pair given no ratio.
 const NEEDS_ATTENTION: u8 = 2;
 
 /// What a checked run takes, beyond what a plain one does.
@@ -57,7 +57,7 @@ async fn run() -> Result<ExitCode, Box<dyn Error>> {
                 checked_folder_ratios(folder, limit, tolerance, share, noise, range, &pairs).await?
             }
         };
-        let code = report(&ratios.rejected_joins, &ratios.contradictions)?;
+        let code = report(&ratios.rejected_joins, &ratios.contradictions, &[])?;
         write_ratios_csv(&pairs, &ratios.answers, out)?;
         let has_all = ratios.answers.iter().all(|answer| matches!(answer, Answer::Ratio(_)));
         return Ok(if has_all { code } else { NEEDS_ATTENTION.into() });
@@ -66,14 +66,20 @@ async fn run() -> Result<ExitCode, Box<dyn Error>> {
     match check {
         None => {
             let spectrum = normalize_folder(folder, limit, tolerance).await?;
-            let code = report(&spectrum.rejected_joins, &[])?;
+            let points = spectrum.segments.iter().flatten();
+            let missing: Vec<_> =
+                points.filter(|it| it.choice.is_none()).map(|it| it.wavelength).collect();
+            let code = report(&spectrum.rejected_joins, &[], &missing)?;
             write_csv(&spectrum, out)?;
             Ok(code)
         }
         Some(Check { share, noise, range }) => {
             let spectrum =
                 check_folder(folder, limit, tolerance, share, noise, range.as_ref()).await?;
-            let code = report(&spectrum.rejected_joins, &spectrum.contradictions)?;
+            let points = spectrum.segments.iter().flatten();
+            let missing: Vec<_> =
+                points.filter(|it| it.value.is_none()).map(|it| it.wavelength).collect();
+            let code = report(&spectrum.rejected_joins, &spectrum.contradictions, &missing)?;
             write_checked_csv(&spectrum, out)?;
             Ok(code)
         }
@@ -114,9 +120,14 @@ fn parse_number<T: FromStr>(name: &str, text: &str, like: &str, places: u8) -> R
     })
 }
 
-/// Writes a line for each disagreement, and returns the exit code. Call it before writing the
-/// CSV, so that they're seen even if the output is cut short.
-fn report(joins: &[RejectedJoin], contradictions: &[Summary]) -> io::Result<ExitCode> {
+/// Writes a line for each disagreement and one for any wavelengths with no value, which are in
+/// ascending order, and returns the exit code. Call it before writing the CSV, so that they're seen
+/// even if the output is cut short.
+fn report(
+    joins: &[RejectedJoin],
+    contradictions: &[Summary],
+    missing: &[Nanometres],
+) -> io::Result<ExitCode> {
     for join in joins {
         writeln!(io::stderr(), "{}", describe(join))?;
     }
@@ -126,7 +137,14 @@ fn report(joins: &[RejectedJoin], contradictions: &[Summary]) -> io::Result<Exit
             "{witness} µm contradicts {pathlength} µm: {count} from {lowest} to {highest} nm"
         )?;
     }
-    let is_clean = joins.is_empty() && contradictions.is_empty();
+    if let (Some(lowest), Some(highest)) = (missing.first(), missing.last()) {
+        let count = missing.len();
+        writeln!(
+            io::stderr(),
+            "no pathlength is under the limit: {count} from {lowest} to {highest} nm"
+        )?;
+    }
+    let is_clean = joins.is_empty() && contradictions.is_empty() && missing.is_empty();
     Ok(if is_clean { ExitCode::SUCCESS } else { NEEDS_ATTENTION.into() })
 }
 

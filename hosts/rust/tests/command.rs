@@ -88,7 +88,7 @@ fn rejected_joins_are_reported_and_change_the_exit_code() {
 #[test]
 fn a_wavelength_with_no_usable_reading_has_empty_cells() {
     let (code, csv, _) = run(&["dna", "0.55", "0.1"]);
-    assert_eq!((code, csv.lines().nth(4)), (0, Some("1,260.000,,")));
+    assert_eq!((code, csv.lines().nth(4)), (2, Some("1,260.000,,")));
 }
 
 #[test]
@@ -183,7 +183,7 @@ fn summaries_follow_the_rejected_joins() {
 }
 
 #[test]
-fn a_contradiction_alone_changes_the_exit_code() {
+fn a_contradiction_is_reported_before_a_missing_value() {
     let folder = write_folder(
         "contradicted",
         &[
@@ -200,8 +200,9 @@ fn a_contradiction_alone_changes_the_exit_code() {
 1,280.000,,,,,,
 "
     );
-    let summary = "200 µm contradicts 1000 µm: 2 from 260.000 to 270.000 nm\n";
-    assert_eq!(run_with(&folder, "--check 3 0.008"), (2, csv, summary.into()));
+    let errors = "200 µm contradicts 1000 µm: 2 from 260.000 to 270.000 nm\n\
+                  no pathlength is under the limit: 1 from 280.000 to 280.000 nm\n";
+    assert_eq!(run_with(&folder, "--check 3 0.008"), (2, csv, errors.into()));
 }
 
 #[test]
