@@ -1,9 +1,12 @@
 //! Runs the built tool on the samples.
 
+use std::ffi::OsStr;
 use std::fs;
 use std::net::Shutdown;
 use std::os::fd::OwnedFd;
+use std::os::unix::ffi::OsStrExt;
 use std::os::unix::net::UnixStream;
+use std::path::Path;
 use std::process::Command;
 
 const USAGE: &str = "usage: normalize-scans FOLDER LIMIT TOLERANCE \
@@ -137,6 +140,19 @@ fn a_scan_that_cannot_be_used_is_a_failure_and_prints_no_spectrum() {
     ] {
         fs::write(format!("{folder}/b.scan"), format!("pathlength_um 200\n{rows}\nend")).unwrap();
         assert_eq!(run(&[folder, "1.5", "0.1"]), (1, "".into(), format!("{message}\n")));
+    }
+}
+
+#[test]
+fn the_named_folder_is_read_and_not_its_neighbour() {
+    let neighbour = Path::new(env!("CARGO_TARGET_TMPDIR")).join(OsStr::from_bytes(b"u\xb5"));
+    fs::create_dir_all(&neighbour).unwrap();
+    fs::write(neighbour.join("200.scan"), "pathlength_um 200\n260 0.5\nend").unwrap();
+
+    let csv = "segment,wavelength_nm,pathlength_um,absorbance_10mm\n1,260.000,1000,10.000000\n";
+    for name in ["u\u{10FEB5}", "5 µl drop"] {
+        let folder = write_folder(name, &[(1000, "260 1")]);
+        assert_eq!(run_strictly(&folder, ""), (0, csv.into(), "".into()));
     }
 }
 

@@ -10,8 +10,8 @@ use std::process::Command;
 use std::thread;
 
 use stet_pathlength::{
-    check_folder, folder_ratios, normalize_folder, stet, Absorbance, Answer, BaselineRange, Defect,
-    Pair, Problem, Reason, Spectrum, SystemFsError,
+    check_folder, checked_folder_ratios, folder_ratios, normalize_folder, stet, Absorbance, Answer,
+    BaselineRange, Defect, Pair, Problem, Reason, Spectrum, SystemFsError,
 };
 
 const SCAN: &str = "pathlength_um 200\n260 0.5\nend\n";
@@ -108,6 +108,55 @@ fn a_scan_whose_name_is_not_utf8_is_read() {
     fs::write(folder.join("50um.scan"), "pathlength_um 50\n260 0.1\nend\n").unwrap();
     fs::write(folder.join(OsStr::from_bytes(b"200\xb5m.scan")), SCAN).unwrap();
     assert_eq!(first_value(&normalize(&folder).unwrap()), absorbance("25"));
+}
+
+/// Each folder has its own number as a reading. Their names are every byte, and every character in
+/// or near the block that Stet uses for bytes that aren't UTF-8.
+#[test]
+fn every_call_reads_the_folder_that_is_named_whatever_it_is_called() {
+    let mut names: Vec<Vec<u8>> = (1..=255).map(|byte| vec![byte]).collect();
+    names.extend(('\u{10FDFF}'..='\u{10FF00}').map(|it| it.to_string().into_bytes()));
+    names.extend(["µ", "\u{10FEC2}\u{10FEB5}", "\u{FFFD}", "é", "e\u{301}"].map(Vec::from));
+    // This is how Stet itself spells U+10FEB5.
+    names.push("\u{10FEF4}\u{10FE8F}\u{10FEBA}\u{10FEB5}".into());
+
+    let parent = new_folder("names");
+    let mut folders = Vec::new();
+    for (number, name) in (1..).zip(names) {
+        let folder = parent.join(OsStr::from_bytes(&[b"u", &name[..], b"/drop"].concat()));
+        fs::create_dir_all(&folder).unwrap();
+        let scan = format!("pathlength_um 10000\n260 {number}\n280 1\nend\n");
+        fs::write(folder.join("a.scan"), scan).unwrap();
+        folders.push((number.to_string(), folder));
+    }
+
+    let (limit, zero, share) = (absorbance("1000"), absorbance("0"), "0".parse().unwrap());
+    let pairs = [Pair { first: "260".parse().unwrap(), second: "280".parse().unwrap() }];
+    for (number, folder) in folders {
+        // A caller can only give a name that's UTF-8.
+        let Some(folder) = folder.to_str() else { continue };
+
+        let plain = stet::block_on(normalize_folder(folder, limit, zero)).unwrap();
+        assert_eq!(first_value(&plain), absorbance(&number), "{folder:?}");
+        let checked = stet::block_on(check_folder(folder, limit, zero, share, zero, None)).unwrap();
+        assert_eq!(checked.segments[0][0].value.as_ref().unwrap().corrected, absorbance(&number));
+
+        for ratios in [
+            stet::block_on(folder_ratios(folder, limit, zero, &pairs)).unwrap(),
+            stet::block_on(checked_folder_ratios(folder, limit, zero, share, zero, None, &pairs))
+                .unwrap(),
+        ] {
+            assert_eq!(ratios.answers, [Answer::Ratio(number.parse().unwrap())]);
+        }
+    }
+}
+
+#[test]
+fn a_name_is_not_cut_short_at_a_zero_byte() {
+    let folder = new_folder("zero");
+    fs::write(folder.join("a.scan"), SCAN).unwrap();
+    let invalid = Problem::UnreadableFolder { reason: SystemFsError::Invalid };
+    assert_eq!(normalize(&folder.with_file_name("zero\0byte")), Err(invalid));
 }
 
 /// Each of these would be an error if it were opened.
