@@ -16,7 +16,8 @@ spectrum or for ratios.
    the allowance as its tolerance.
 6. A scan file that is malformed, cut short or unreadable is an error, and is never skipped or used
    in part.
-7. Nothing outside the folder that I name is read, and nothing is written.
+7. Nothing outside the folder that I name is read, and nothing is written. Whatever a folder is
+   called, I never get another folder's scans.
 8. Every scan in the folder counts, however many there are, and no other file does. A folder of good
    scans with a wavelength in common is never refused, unless I give a baseline range that has no
    such wavelength, or has one at which a reading is at or over the limit.

@@ -207,6 +207,9 @@ fn main() -> Result<(), Box<dyn std::error::Error>> {
   about a second for each million readings.
 
 ## Scan files
+A folder may have any name in UTF-8 that the system allows, and it's taken byte for byte. A path that
+isn't UTF-8 is refused: the tool says so and exits with 1, and the library's `&str` can't hold one.
+
 Each file in the folder whose name ends in `.scan` is one scan, even a hidden one, unless the name
 begins with `._`, like the files that macOS leaves on a USB stick. Other names are ignored, and
 subfolders aren't searched. It's an error if a scan's name isn't a file that can be read. A symbolic
@@ -302,7 +305,7 @@ the files were all read at the same moment, so let the instrument finish writing
 
 ## What's only tested
 - Calls from Rust, including those on several threads at once, and the Rust tool.
-- That the folder that's read is the one that you named.
+- That the folder that's read is the one that you named, whatever it's called.
 - That converting a file loses and changes no row, if it isn't valid UTF-8, or has CR or CR LF line
   endings, as a file from Windows does.
 - Which line and defect are reported for a malformed file, and the wording of messages.

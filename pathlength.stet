@@ -41,7 +41,7 @@ export fn normalize_folder(folder: Str, limit: LinearLimit, tolerance: Tolerance
   // A call that succeeds never leaves its caller with nothing.
   claim if succeeds { result.segments.any(segment => not segment.is_empty()) }
 
-  scans = read_scans(grants.readable(system.any_path(folder)))
+  scans = read_scans(grant(folder))
   spectrum = normalize(scans, limit, Comparison { tolerance })
   if spectrum.segments.is_empty() { fail Problem.no_common_wavelength }
   spectrum
@@ -184,9 +184,15 @@ export fn checked_folder_ratios(
 
 // Reads a folder's scans, and fails if they have no wavelength in common.
 fn read_drop(folder: Str) -> Scans {
-  scans = read_scans(grants.readable(system.any_path(folder)))
+  scans = read_scans(grant(folder))
   if common_wavelengths(scans).is_empty() { fail Problem.no_common_wavelength }
   scans
+}
+
+// In a Path, some private-use characters stand for bytes that aren't UTF-8. The caller means the
+// characters themselves, so they have to be escaped, or they'd name another folder.
+fn grant(folder: Str) -> grants.Readable {
+  grants.readable(system.any_path(system.decode_file_name(folder)))
 }
 
 fn checked_comparison(

@@ -154,6 +154,10 @@ fn the_named_folder_is_read_and_not_its_neighbour() {
         let folder = write_folder(name, &[(1000, "260 1")]);
         assert_eq!(run_strictly(&folder, ""), (0, csv.into(), "".into()));
     }
+
+    let output = tool(&[]).arg(neighbour).args(["1.5", "0"]).output().unwrap();
+    assert_eq!((output.status.code(), output.stdout.len()), (Some(1), 0));
+    assert!(output.stderr.ends_with(b"isn't UTF-8\n"));
 }
 
 #[test]
