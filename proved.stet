@@ -161,7 +161,6 @@ proof fn rounding_adds_at_most_two(
   claim (((x - y).abs() - 2) * 10_000 - share * max(x.abs(), y.abs())) * a * b <= rest * 10_000
 
   larger = max(x.abs(), y.abs())
-  prove 2 * (y * a * b - q * a).abs() <= a * b
   prove (x - y).abs() * a * b <= (p * b - q * a).abs() + a * b
   prove max((p * b).abs(), (q * a).abs()) <= (larger + 1) * a * b
 }
