@@ -118,14 +118,14 @@ A pair with no ratio gets the first of these reasons that applies, and the tool 
 6. `the value at 280.000 nm is within the noise`, in a checked run, if the second wavelength's chosen
    reading, less its baseline, is no more than the noise. The first value may be as small as it likes.
 
-The last two have their limits. An unchecked value is still divided, and a ratio doesn't say whether
-its values were unchecked, so print the spectrum to find out. A value that's little over the noise
-gives only a rough ratio, though it's printed to 3 places. A plain run has no verdicts and knows of no
-noise, so it gives neither reason, and can give a blank a ratio.
+Those last two reasons have their limits. An unchecked value is still divided, and a ratio doesn't
+say whether its values were unchecked, so print the spectrum to find out. A value that's little over
+the noise gives only a rough ratio, though it's printed to 3 places. A plain run has no verdicts and
+knows of no noise, so it gives neither reason, and can give a blank a ratio.
 
 Refused joins and contradictions anywhere in the spectrum are still reported, and the tool exits with
-2 for them even if every pair has a ratio. A wavelength with no value isn't reported, and matters only
-to a pair that needs it.
+2 for them even if every pair has a ratio. There's no line for wavelengths with no value, and one
+matters only to a pair that needs it.
 
 ## Call it from Rust
 Add `stet_pathlength = { path = "dist/rust" }` to your dependencies, with the path to that folder.
