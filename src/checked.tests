@@ -1,16 +1,11 @@
-import ./scans { Reading, Scan }
+import ../tests/helpers { scan }
+import ./scans { Reading }
 
 // Checks scans at 1000 µm, 200 µm and 50 µm, whose readings are at 1 nm, 2 nm and so on. The limit
 // is 1.5, and the tolerance is 0.1.
 fn check_three(at_1000: [Reading], at_200: [Reading], at_50: [Reading]) -> CheckedSpectrum {
   scans: Scans = Map.of_pairs([(200, scan(at_200)), (50, scan(at_50)), (1000, scan(at_1000))])
   check(scans, 1.5, Comparison { tolerance: 0.1 })
-}
-
-fn scan(readings: [Reading]) -> Scan {
-  var scan: Scan = Map()
-  for i, reading in readings { scan[Wavelength(i + 1)] = reading }
-  scan
 }
 
 test "each value gets a verdict, and a wavelength with no value stays" {

@@ -1,11 +1,5 @@
-import ./scans { Absorbance, Reading, Scan }
-
-// Returns a scan with these readings at 1 nm, 2 nm and so on.
-fn scan(readings: [Reading]) -> Scan {
-  var scan: Scan = Map()
-  for i, reading in readings { scan[Wavelength(i + 1)] = reading }
-  scan
-}
+import ../tests/helpers { scan }
+import ./scans { Absorbance, Reading }
 
 // Normalizes scans at 1000 µm and 200 µm, with a limit of 1.5 and a tolerance of 0.1.
 fn normalize_pair(long: [Reading], short: [Reading]) -> Spectrum {

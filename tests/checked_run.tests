@@ -5,14 +5,9 @@ import ../pathlength { check_folder }
 import ../src/baseline { BaselineProblem, BaselineRange }
 import ../src/checked { CheckedPoint, CheckedSpectrum, Summary }
 import ../src/scans { Absorbance, Noise, Share, Tolerance, Wavelength }
+import ./helpers { write_scan }
 
 with Fs, Disk, FileInfo, FileControl = FakeDisk.new()
-
-// `rows` has commas in place of line breaks.
-fn write_scan(pathlength: Int, rows: Str) {
-  text = "pathlength_um {pathlength}\n{rows.replace(", ", "\n")}\nend\n"
-  Fs.write_file("drop/{pathlength}.scan", text)
-}
 
 fn write_drift_folder() {
   write_scan(1000, "250 1.25, 260 2.9, 270 1.05, 330 0.04, 340 0.06")

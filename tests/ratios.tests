@@ -7,14 +7,9 @@ import ../src/folder { Problem }
 import ../src/ratio { Pair }
 import ../src/ratio_run { Ratios }
 import ../src/scans { Wavelength }
+import ./helpers { write_scan }
 
 with Fs, Disk, FileInfo, FileControl = FakeDisk.new()
-
-// `rows` has commas in place of line breaks.
-fn write_scan(pathlength: Int, rows: Str) {
-  text = "pathlength_um {pathlength}\n{rows.replace(", ", "\n")}\nend\n"
-  Fs.write_file("drop/{pathlength}.scan", text)
-}
 
 fn write_purity_folder() {
   write_scan(1000, "230 1.25, 260 2.55, 280 1.4, 340 0.05")
