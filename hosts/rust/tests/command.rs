@@ -1,13 +1,17 @@
 //! Runs the built tool on the samples.
 
+mod common;
+
 use std::ffi::OsStr;
 use std::fs;
 use std::net::Shutdown;
 use std::os::fd::OwnedFd;
 use std::os::unix::ffi::OsStrExt;
 use std::os::unix::net::UnixStream;
-use std::path::Path;
+use std::path::{Path, PathBuf};
 use std::process::Command;
+
+use common::new_folder;
 
 const USAGE: &str = "usage: normalize-scans FOLDER LIMIT TOLERANCE \
                      [--check SHARE NOISE [--baseline FROM TO]] [--ratio FIRST SECOND]...";
@@ -15,42 +19,55 @@ const USAGE: &str = "usage: normalize-scans FOLDER LIMIT TOLERANCE \
 const CHECKED_COLUMNS: &str = "segment,wavelength_nm,pathlength_um,absorbance_10mm,\
                                corrected_10mm,verdict,witness_um,witness_10mm";
 
-fn tool(args: &[&str]) -> Command {
+/// The exit code, the output and the error output.
+type Printed = (i32, String, String);
+
+/// `folder` is relative to samples/, and `args` is the other arguments with spaces between them.
+fn tool(folder: impl AsRef<Path>, args: &str) -> Command {
     let mut command = Command::new(env!("CARGO_BIN_EXE_normalize-scans"));
-    command.current_dir(concat!(env!("CARGO_MANIFEST_DIR"), "/../../samples")).args(args);
+    command.current_dir(concat!(env!("CARGO_MANIFEST_DIR"), "/../../samples"));
+    command.arg(folder.as_ref()).args(args.split_whitespace());
     command
 }
 
-/// Returns the exit code, the output and the error output.
-fn run(args: &[&str]) -> (i32, String, String) {
-    let output = tool(args).output().unwrap();
+fn finish(command: &mut Command) -> Printed {
+    let output = command.output().unwrap();
     let text = |bytes| String::from_utf8(bytes).unwrap();
     (output.status.code().unwrap(), text(output.stdout), text(output.stderr))
 }
 
-/// Runs the tool with a limit of 1.5, a tolerance of 0.1 and then these options.
-fn run_with(folder: &str, options: &str) -> (i32, String, String) {
-    let mut args = vec![folder, "1.5", "0.1"];
-    args.extend(options.split(' '));
-    run(&args)
+fn run(folder: impl AsRef<Path>, args: &str) -> Printed {
+    finish(&mut tool(folder, args))
 }
 
-/// The same, with a tolerance of 0. There may be no options.
-fn run_strictly(folder: &str, options: &str) -> (i32, String, String) {
-    let mut args = vec![folder, "1.5", "0"];
-    args.extend(options.split_whitespace());
-    run(&args)
-}
-
-/// Returns a folder that has a scan of these rows at each pathlength.
-fn write_folder(name: &str, scans: &[(u32, &str)]) -> String {
-    let folder = format!("{}/{name}", env!("CARGO_TARGET_TMPDIR"));
-    fs::create_dir_all(&folder).unwrap();
+/// Returns a folder that has a scan of these rows at each pathlength, and nothing else.
+fn write_folder(name: impl AsRef<Path>, scans: &[(u32, &str)]) -> PathBuf {
+    let folder = new_folder(name);
     for (pathlength, rows) in scans {
         let text = format!("pathlength_um {pathlength}\n{rows}\nend");
-        fs::write(format!("{folder}/{pathlength}.scan"), text).unwrap();
+        fs::write(folder.join(format!("{pathlength}.scan")), text).unwrap();
     }
     folder
+}
+
+/// Asks for the pair that begins each row, after `args`, and expects just those rows.
+fn assert_ratios(folder: impl AsRef<Path>, args: &str, rows: &[&str], code: i32, errors: &str) {
+    let mut command = tool(folder, args);
+    for row in rows {
+        command.arg("--ratio").args(row.split(',').take(2).map(|it| it.trim_end_matches(".000")));
+    }
+    let csv = format!("first_nm,second_nm,ratio,reason\n{}\n", rows.join("\n"));
+    assert_eq!(finish(&mut command), (code, csv, errors.into()));
+}
+
+/// Expects a failure if either stream can't be written. With no output, `report` still has to be in
+/// the error output `count` times. With no error output, there mustn't be a CSV.
+fn assert_fails_if_unwritable(folder: &str, args: &str, report: &str, count: usize) {
+    let (code, _, errors) = finish(tool(folder, args).stdout(unwritable()));
+    assert_eq!((code, errors.matches(report).count()), (1, count));
+
+    let (code, csv, _) = finish(tool(folder, args).stderr(unwritable()));
+    assert_eq!((code, csv.as_str()), (1, ""));
 }
 
 fn unwritable() -> OwnedFd {
@@ -71,12 +88,12 @@ fn scans_that_agree_are_printed_as_one_segment() {
 1,290.000,1000,6.400000
 1,300.000,1000,1.200000
 ";
-    assert_eq!(run(&["dna", "1.5", "0.1"]), (0, csv.into(), "".into()));
+    assert_eq!(run("dna", "1.5 0.1"), (0, csv.into(), "".into()));
 }
 
 #[test]
 fn rejected_joins_are_reported_and_change_the_exit_code() {
-    let (code, csv, errors) = run(&["bubble", "1.5", "0.1"]);
+    let (code, csv, errors) = run("bubble", "1.5 0.1");
     let segments: String = csv.lines().skip(1).map(|row| &row[..1]).collect();
     assert_eq!((code, segments.as_str()), (2, "12222333"));
     assert_eq!(
@@ -90,86 +107,72 @@ fn rejected_joins_are_reported_and_change_the_exit_code() {
 
 #[test]
 fn a_wavelength_with_no_usable_reading_has_empty_cells() {
-    let (code, csv, _) = run(&["dna", "0.55", "0.1"]);
+    let (code, csv, _) = run("dna", "0.55 0.1");
     assert_eq!((code, csv.lines().nth(4)), (2, Some("1,260.000,,")));
 }
 
 #[test]
 fn a_single_join_with_no_overlap_is_reported() {
-    let folder = concat!(env!("CARGO_TARGET_TMPDIR"), "/no-overlap");
-    fs::create_dir_all(folder).unwrap();
-    fs::write(format!("{folder}/a.scan"), "pathlength_um 1000\n250 -0.01\n260.5 3\nend").unwrap();
-    fs::write(format!("{folder}/b.scan"), "pathlength_um 30\n250 2\n260.5 0.2\nend").unwrap();
-
+    let scans = [(1000, "250 -0.01\n260.5 3"), (30, "250 2\n260.5 0.2")];
+    let folder = write_folder("no-overlap", &scans);
     let csv = "segment,wavelength_nm,pathlength_um,absorbance_10mm
 1,250.000,1000,-0.100000
 2,260.500,30,66.666667
 ";
     let report = "didn't join 1000 µm at 250.000 nm to 30 µm at 260.500 nm: \
                   they're never both under the limit\n";
-    assert_eq!(run(&[folder, "1.5", "0.1"]), (2, csv.into(), report.into()));
+    assert_eq!(run(folder, "1.5 0.1"), (2, csv.into(), report.into()));
 }
 
 #[test]
 fn output_that_cannot_be_written_is_a_failure_and_hides_no_join() {
-    let output = tool(&["bubble", "1.5", "0.1"]).stdout(unwritable()).output().unwrap();
-    let errors = String::from_utf8(output.stderr).unwrap();
-    assert_eq!((output.status.code(), errors.matches("didn't join").count()), (Some(1), 2));
+    assert_fails_if_unwritable("bubble", "1.5 0.1", "didn't join", 2);
 }
 
 #[test]
-fn a_report_that_cannot_be_written_is_a_failure_and_prints_no_spectrum() {
-    for folder in ["bubble", "nowhere"] {
-        let output = tool(&[folder, "1.5", "0.1"]).stderr(unwritable()).output().unwrap();
-        assert_eq!((output.status.code(), output.stdout.len()), (Some(1), 0));
-    }
+fn a_problem_that_cannot_be_reported_is_still_a_failure() {
+    assert_fails_if_unwritable("nowhere", "1.5 0.1", "can't list the folder", 1);
 }
 
 #[test]
 fn a_scan_that_cannot_be_used_is_a_failure_and_prints_no_spectrum() {
-    let folder = concat!(env!("CARGO_TARGET_TMPDIR"), "/unusable");
-    fs::create_dir_all(folder).unwrap();
-    fs::write(format!("{folder}/a.scan"), "pathlength_um 1000\n260 1\nend").unwrap();
-
-    let marker = "b.scan, line 2: an absorbance has to be over -1 and at most 900000000, \
+    let marker = "200.scan, line 2: an absorbance has to be over -1 and at most 900000000, \
                   as a number with at most 6 decimal places";
     for (rows, message) in [
         ("260 -9999", marker),
-        ("# aborted", "b.scan has no readings"),
+        ("# aborted", "200.scan has no readings"),
         ("260.5 0.2", "no wavelength is in all the scans"),
     ] {
-        fs::write(format!("{folder}/b.scan"), format!("pathlength_um 200\n{rows}\nend")).unwrap();
-        assert_eq!(run(&[folder, "1.5", "0.1"]), (1, "".into(), format!("{message}\n")));
+        let folder = write_folder("unusable", &[(1000, "260 1"), (200, rows)]);
+        assert_eq!(run(folder, "1.5 0.1"), (1, "".into(), format!("{message}\n")));
     }
 }
 
 #[test]
 fn the_named_folder_is_read_and_not_its_neighbour() {
-    let neighbour = Path::new(env!("CARGO_TARGET_TMPDIR")).join(OsStr::from_bytes(b"u\xb5"));
-    fs::create_dir_all(&neighbour).unwrap();
-    fs::write(neighbour.join("200.scan"), "pathlength_um 200\n260 0.5\nend").unwrap();
+    let neighbour = write_folder(OsStr::from_bytes(b"u\xb5"), &[(200, "260 0.5")]);
 
     let csv = "segment,wavelength_nm,pathlength_um,absorbance_10mm\n1,260.000,1000,10.000000\n";
     for name in ["u\u{10FEB5}", "5 µl drop"] {
         let folder = write_folder(name, &[(1000, "260 1")]);
-        assert_eq!(run_strictly(&folder, ""), (0, csv.into(), "".into()));
+        assert_eq!(run(&folder, "1.5 0"), (0, csv.into(), "".into()));
     }
 
-    let output = tool(&[]).arg(neighbour).args(["1.5", "0"]).output().unwrap();
-    assert_eq!((output.status.code(), output.stdout.len()), (Some(1), 0));
-    assert!(output.stderr.ends_with(b"isn't UTF-8\n"));
+    let (code, csv, errors) = run(neighbour, "1.5 0");
+    assert_eq!((code, csv.as_str()), (1, ""));
+    assert!(errors.ends_with("isn't UTF-8\n"));
 }
 
 #[test]
 fn a_failure_prints_no_spectrum() {
-    for (args, message) in [
-        (&["dna"][..], USAGE),
-        (&["dna", "NaN", "0.1"], "the limit has to be a number like 0.1, with at most 6 places"),
-        (&["dna", "1.5", "5%"], "the tolerance has to be a number like 0.1, with at most 6 places"),
-        (&["nowhere", "1.5", "0.1"], "can't list the folder: no such file or folder"),
-        (&[".", "1.5", "0.1"], "the folder has no .scan files"),
+    for (folder, args, message) in [
+        ("dna", "", USAGE),
+        ("dna", "NaN 0.1", "the limit has to be a number like 0.1, with at most 6 places"),
+        ("dna", "1.5 5%", "the tolerance has to be a number like 0.1, with at most 6 places"),
+        ("nowhere", "1.5 0.1", "can't list the folder: no such file or folder"),
+        (".", "1.5 0.1", "the folder has no .scan files"),
     ] {
-        assert_eq!(run(args), (1, "".into(), format!("{message}\n")));
+        assert_eq!(run(folder, args), (1, "".into(), format!("{message}\n")));
     }
 }
 
@@ -184,12 +187,12 @@ fn a_checked_run_prints_corrected_values_and_verdicts() {
 1,340.000,1000,0.600000,0.100000,confirmed,200,0.000000
 "
     );
-    assert_eq!(run_with("drift", "--check 0 0 --baseline 330 340"), (0, csv, "".into()));
+    assert_eq!(run("drift", "1.5 0.1 --check 0 0 --baseline 330 340"), (0, csv, "".into()));
 }
 
 #[test]
 fn summaries_follow_the_rejected_joins() {
-    let (code, csv, errors) = run_with("drift", "--check 0 0");
+    let (code, csv, errors) = run("drift", "1.5 0.1 --check 0 0");
     let segments: String = csv.lines().skip(1).map(|row| &row[..1]).collect();
     assert_eq!((code, segments.as_str()), (2, "12333"));
     assert_eq!(
@@ -222,7 +225,7 @@ fn a_contradiction_is_reported_before_a_missing_value() {
     );
     let errors = "200 µm contradicts 1000 µm: 2 from 260.000 to 270.000 nm\n\
                   no pathlength is under the limit: 1 from 280.000 to 280.000 nm\n";
-    assert_eq!(run_with(&folder, "--check 3 0.008"), (2, csv, errors.into()));
+    assert_eq!(run(&folder, "1.5 0.1 --check 3 0.008"), (2, csv, errors.into()));
 }
 
 #[test]
@@ -232,7 +235,7 @@ fn a_rejected_join_alone_changes_a_checked_runs_exit_code() {
         "cut",
         &[(1000, "250 1\n260 3"), (200, "250 0.2\n260 2"), (50, "250 0.06\n260 0.5")],
     );
-    let (code, _, errors) = run_with(&folder, "--check 0 0");
+    let (code, _, errors) = run(&folder, "1.5 0.1 --check 0 0");
     let report = "didn't join 1000 µm at 250.000 nm to 50 µm at 260.000 nm: \
                   they give 10.000000 and 12.000000 at 250.000 nm\n";
     assert_eq!((code, errors.as_str()), (2, report));
@@ -248,7 +251,7 @@ fn the_share_and_the_noise_are_used_to_their_last_places() {
         ("--check 2.99 0.01", (2, summary)),
         ("--check 3 0.009999", (2, summary)),
     ] {
-        let (code, _, errors) = run_with(&folder, options);
+        let (code, _, errors) = run(&folder, &format!("1.5 0.1 {options}"));
         assert_eq!((code, errors.as_str()), expected);
     }
 }
@@ -273,7 +276,7 @@ fn a_checked_run_that_fails_prints_no_spectrum() {
         ("--check 0 0 --check 0 0", USAGE),
         ("--check 0 0 --baseline 330 340 350", USAGE),
     ] {
-        let (code, csv, errors) = run_with("drift", options);
+        let (code, csv, errors) = run("drift", &format!("1.5 0.1 {options}"));
         assert_eq!((code, csv.as_str(), errors.lines().count()), (1, "", 1), "{options}");
         assert!(errors.contains(message), "{options}: {errors}");
     }
@@ -281,13 +284,7 @@ fn a_checked_run_that_fails_prints_no_spectrum() {
 
 #[test]
 fn output_that_cannot_be_written_hides_no_contradiction() {
-    let args = ["drift", "1.5", "0.1", "--check", "0", "0"];
-    let output = tool(&args).stdout(unwritable()).output().unwrap();
-    let errors = String::from_utf8(output.stderr).unwrap();
-    assert_eq!((output.status.code(), errors.matches("contradicts").count()), (Some(1), 1));
-
-    let output = tool(&args).stderr(unwritable()).output().unwrap();
-    assert_eq!((output.status.code(), output.stdout.len()), (Some(1), 0));
+    assert_fails_if_unwritable("drift", "1.5 0.1 --check 0 0", "contradicts", 1);
 }
 
 const UNDER_THE_FLOOR: [(u32, &str); 3] =
@@ -303,13 +300,13 @@ fn a_value_under_its_floor_is_contradicted_in_a_checked_run() {
 "
     );
     let summary = "1000 µm contradicts 200 µm: 1 from 260.000 to 260.000 nm\n";
-    assert_eq!(run_strictly(&folder, "--check 3 0.008"), (2, csv, summary.into()));
+    assert_eq!(run(&folder, "1.5 0 --check 3 0.008"), (2, csv, summary.into()));
 
     let csv = "segment,wavelength_nm,pathlength_um,absorbance_10mm
 1,260.000,200,10.000000
 1,280.000,1000,14.000000
 ";
-    assert_eq!(run_strictly(&folder, ""), (0, csv.into(), "".into()));
+    assert_eq!(run(&folder, "1.5 0"), (0, csv.into(), "".into()));
 }
 
 #[test]
@@ -330,8 +327,8 @@ fn a_floor_comes_from_the_limit_and_the_baseline_and_not_from_the_reading() {
 "
     );
     let summary = "1000 µm contradicts 200 µm: 1 from 270.000 to 270.000 nm\n";
-    let options = "--check 3 0.008 --baseline 330 350";
-    assert_eq!(run_strictly(&folder, options), (2, csv, summary.into()));
+    let args = "1.5 0 --check 3 0.008 --baseline 330 350";
+    assert_eq!(run(&folder, args), (2, csv, summary.into()));
 }
 
 #[test]
@@ -353,7 +350,7 @@ fn a_witness_comes_before_a_floor_in_a_row_and_among_the_summaries() {
     );
     let summaries = "50 µm contradicts 200 µm: 1 from 270.000 to 270.000 nm\n\
                      1000 µm contradicts 200 µm: 1 from 260.000 to 260.000 nm\n";
-    assert_eq!(run_strictly(&folder, "--check 3 0.008"), (2, csv, summaries.into()));
+    assert_eq!(run(&folder, "1.5 0 --check 3 0.008"), (2, csv, summaries.into()));
 }
 
 #[test]
@@ -366,7 +363,7 @@ fn a_drop_that_is_too_strong_is_reported_and_changes_the_exit_code() {
 1,280.000,200,60.000000
 1,340.000,1000,0.100000
 ";
-    assert_eq!(run_strictly(&folder, ""), (2, csv.into(), warning.into()));
+    assert_eq!(run(&folder, "1.5 0"), (2, csv.into(), warning.into()));
 
     let csv = format!(
         "{CHECKED_COLUMNS}
@@ -375,16 +372,16 @@ fn a_drop_that_is_too_strong_is_reported_and_changes_the_exit_code() {
 1,340.000,1000,0.100000,0.100000,confirmed,200,0.100000
 "
     );
-    assert_eq!(run_strictly(&folder, "--check 3 0.008"), (2, csv, warning.into()));
+    assert_eq!(run(&folder, "1.5 0 --check 3 0.008"), (2, csv, warning.into()));
 
     let dark = write_folder("all-too-strong", &[(1000, "260 3\n280 3")]);
     let warning = "no pathlength is under the limit: 2 from 260.000 to 280.000 nm\n";
-    for check in ["", "--check 3 0.008 "] {
-        let (code, _, errors) = run_strictly(&dark, check);
+    for args in ["1.5 0", "1.5 0 --check 3 0.008"] {
+        let (code, _, errors) = run(&dark, args);
         assert_eq!((code, errors.as_str()), (2, warning));
 
-        assert_strict_ratios(&folder, check, &["280.000,280.000,1.000,"], 0, "");
-        assert_strict_ratios(&folder, check, &["260.000,280.000,,260.000 nm has no value"], 2, "");
+        assert_ratios(&folder, args, &["280.000,280.000,1.000,"], 0, "");
+        assert_ratios(&folder, args, &["260.000,280.000,,260.000 nm has no value"], 2, "");
     }
 }
 
@@ -404,8 +401,8 @@ fn a_spectrum_passes_only_if_its_csv_shows_nothing_wrong() {
         }
         let folder = write_folder("every-fault", &[(1000, &long), (200, &short)]);
 
-        for check in ["", "--check 3 0.008"] {
-            let (code, csv, errors) = run_strictly(&folder, check);
+        for args in ["1.5 0", "1.5 0 --check 3 0.008"] {
+            let (code, csv, errors) = run(&folder, args);
             let rows: Vec<Vec<_>> =
                 csv.lines().skip(1).map(|row| row.split(',').collect()).collect();
             let is_sound = rows
@@ -428,35 +425,13 @@ fn a_spectrum_passes_only_if_its_csv_shows_nothing_wrong() {
 
 const PURITY_1000: (u32, &str) = (1000, "230 1.25\n260 2.55\n280 1.4\n340 0.05");
 const PURITY_200: (u32, &str) = (200, "230 0.25\n260 0.51\n280 0.28\n340 0.01");
-const PURITY_CHECK: &str = "--check 3 0.008 --baseline 330 350 ";
-
-/// Asks for the pair that begins each row, after `check`, and expects just those rows.
-fn assert_ratios(folder: &str, check: &str, rows: &[&str], code: i32, errors: &str) {
-    let (options, csv) = ask_for(check, rows);
-    assert_eq!(run_with(folder, &options), (code, csv, errors.into()));
-}
-
-/// The same, with a tolerance of 0.
-fn assert_strict_ratios(folder: &str, check: &str, rows: &[&str], code: i32, errors: &str) {
-    let (options, csv) = ask_for(check, rows);
-    assert_eq!(run_strictly(folder, &options), (code, csv, errors.into()));
-}
-
-/// Returns the options that ask for these rows, and the CSV that has them.
-fn ask_for(check: &str, rows: &[&str]) -> (String, String) {
-    let pairs = rows.iter().map(|row| {
-        let cells: Vec<_> = row.split(',').map(|cell| cell.trim_end_matches(".000")).collect();
-        format!("--ratio {} {}", cells[0], cells[1])
-    });
-    let options = check.to_string() + &pairs.collect::<Vec<_>>().join(" ");
-    (options, format!("first_nm,second_nm,ratio,reason\n{}\n", rows.join("\n")))
-}
+const PURITY_CHECK: &str = "1.5 0.1 --check 3 0.008 --baseline 330 350";
 
 #[test]
 fn ratios_are_printed_in_place_of_the_spectrum() {
     let folder = write_folder("purity", &[PURITY_1000, PURITY_200]);
-    assert_ratios(&folder, "", &["260.000,280.000,1.821,", "260.000,230.000,2.040,"], 0, "");
-    assert_ratios("dna", "", &["260.000,280.000,2.068,", "260.000,230.000,2.272,"], 0, "");
+    assert_ratios(&folder, "1.5 0.1", &["260.000,280.000,1.821,", "260.000,230.000,2.040,"], 0, "");
+    assert_ratios("dna", "1.5 0.1", &["260.000,280.000,2.068,", "260.000,230.000,2.272,"], 0, "");
 }
 
 #[test]
@@ -493,31 +468,31 @@ fn a_ratio_is_printed_with_three_places_and_never_as_minus_zero() {
         "250.000,255.000,,250.000 nm has no value",
         "255.000,250.000,,255.000 nm isn't in the spectrum",
     ];
-    assert_ratios(&write_folder("halves", &[(10000, scan)]), "", &rows, 2, "");
+    assert_ratios(write_folder("halves", &[(10000, scan)]), "1.5 0.1", &rows, 2, "");
 
     let scan = "260 1\n270 1.000001\n280 0.000001";
     let rows = ["260.000,280.000,1000000.000,", "270.000,280.000,,the ratio is too large"];
-    assert_ratios(&write_folder("million", &[(10000, scan)]), "", &rows, 2, "");
+    assert_ratios(write_folder("million", &[(10000, scan)]), "1.5 0.1", &rows, 2, "");
 }
 
 #[test]
 fn ratios_hide_no_rejected_join_or_contradiction() {
-    let (_, _, joins) = run(&["bubble", "1.5", "0.1"]);
+    let (_, _, joins) = run("bubble", "1.5 0.1");
     let rows = ["260.000,280.000,,200 µm can't be joined to 1000 µm"];
-    assert_ratios("bubble", "", &rows, 2, &joins);
-    assert_ratios("bubble", "", &["230.000,280.000,0.910,"], 2, &joins);
+    assert_ratios("bubble", "1.5 0.1", &rows, 2, &joins);
+    assert_ratios("bubble", "1.5 0.1", &["230.000,280.000,0.910,"], 2, &joins);
 
-    let (_, _, both) = run_with("drift", "--check 0 0");
+    let (_, _, both) = run("drift", "1.5 0.1 --check 0 0");
     let rows = ["250.000,270.000,,the value at 250.000 nm is contradicted"];
-    assert_ratios("drift", "--check 0 0 ", &rows, 2, &both);
-    assert_ratios("drift", "--check 0 0 ", &["260.000,260.000,1.000,"], 2, &both);
+    assert_ratios("drift", "1.5 0.1 --check 0 0", &rows, 2, &both);
+    assert_ratios("drift", "1.5 0.1 --check 0 0", &["260.000,260.000,1.000,"], 2, &both);
 
     let scans = [(1000, "260 0.9\n280 0.5"), (200, "260 0.2\n280 0.1")];
     let folder = write_folder("ratio-contradicted", &scans);
     let summary = "200 µm contradicts 1000 µm: 1 from 260.000 to 260.000 nm\n";
     let rows = ["260.000,280.000,,the value at 260.000 nm is contradicted"];
-    assert_ratios(&folder, "--check 0 0 ", &rows, 2, summary);
-    assert_ratios(&folder, "--check 0 0 ", &["280.000,280.000,1.000,"], 2, summary);
+    assert_ratios(&folder, "1.5 0.1 --check 0 0", &rows, 2, summary);
+    assert_ratios(&folder, "1.5 0.1 --check 0 0", &["280.000,280.000,1.000,"], 2, summary);
 }
 
 #[test]
@@ -530,11 +505,11 @@ fn a_contradicted_value_gives_no_ratio() {
         "280.000,280.000,1.000,",
     ];
     let summary = "200 µm contradicts 1000 µm: 1 from 260.000 to 260.000 nm\n";
-    assert_strict_ratios(&folder, "--check 3 0.008 ", &rows, 2, summary);
+    assert_ratios(&folder, "1.5 0 --check 3 0.008", &rows, 2, summary);
 
     let folder = write_folder("ratio-under-the-floor", &UNDER_THE_FLOOR);
     let summary = "1000 µm contradicts 200 µm: 1 from 260.000 to 260.000 nm\n";
-    assert_strict_ratios(&folder, "--check 3 0.008 ", &rows[..1], 2, summary);
+    assert_ratios(&folder, "1.5 0 --check 3 0.008", &rows[..1], 2, summary);
 }
 
 #[test]
@@ -542,8 +517,8 @@ fn a_blank_gives_no_ratio_in_a_checked_run() {
     let scans = [(1000, "260 0.002\n280 0.001"), (200, "260 -0.001\n280 0.002")];
     let folder = write_folder("blank", &scans);
     let rows = ["260.000,280.000,,the value at 280.000 nm is within the noise"];
-    assert_strict_ratios(&folder, "--check 3 0.008 ", &rows, 2, "");
-    assert_strict_ratios(&folder, "", &["260.000,280.000,2.000,"], 0, "");
+    assert_ratios(&folder, "1.5 0 --check 3 0.008", &rows, 2, "");
+    assert_ratios(&folder, "1.5 0", &["260.000,280.000,2.000,"], 0, "");
 }
 
 #[test]
@@ -556,18 +531,12 @@ fn only_the_second_value_has_to_be_over_the_noise() {
         "280.000,260.000,0.500,",
         "260.000,340.000,,the value at 340.000 nm isn't over 0",
     ];
-    assert_strict_ratios(&folder, PURITY_CHECK, &rows, 2, "");
+    assert_ratios(&folder, "1.5 0 --check 3 0.008 --baseline 330 350", &rows, 2, "");
 }
 
 #[test]
 fn output_that_cannot_be_written_is_a_failure_for_ratios_too() {
-    let args = ["bubble", "1.5", "0.1", "--ratio", "230", "280"];
-    let output = tool(&args).stdout(unwritable()).output().unwrap();
-    let errors = String::from_utf8(output.stderr).unwrap();
-    assert_eq!((output.status.code(), errors.matches("didn't join").count()), (Some(1), 2));
-
-    let output = tool(&args).stderr(unwritable()).output().unwrap();
-    assert_eq!((output.status.code(), output.stdout.len()), (Some(1), 0));
+    assert_fails_if_unwritable("bubble", "1.5 0.1 --ratio 230 280", "didn't join", 2);
 }
 
 #[test]
@@ -587,13 +556,13 @@ fn a_run_that_fails_prints_no_ratios() {
         ("--check 100.01 0 --ratio 260 280", "it isn't a Share"),
         ("--check 0 0 --baseline 331 339 --ratio 260 280", "the baseline range has no wavelength"),
     ] {
-        let (code, csv, errors) = run_with(&folder, options);
+        let (code, csv, errors) = run(&folder, &format!("1.5 0.1 {options}"));
         assert_eq!((code, csv.as_str(), errors.lines().count()), (1, "", 1), "{options}");
         assert!(errors.contains(message), "{options}: {errors}");
     }
 
     let folder = write_folder("purity-cut-short", &[PURITY_1000, PURITY_200]);
-    fs::write(format!("{folder}/50.scan"), "pathlength_um 50\n260 0.1").unwrap();
+    fs::write(folder.join("50.scan"), "pathlength_um 50\n260 0.1").unwrap();
     let message = "50.scan, line 3: there's no `end` line, so the file may have been cut short\n";
-    assert_eq!(run_with(&folder, "--ratio 260 280"), (1, "".into(), message.into()));
+    assert_eq!(run(&folder, "1.5 0.1 --ratio 260 280"), (1, "".into(), message.into()));
 }

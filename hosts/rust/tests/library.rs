@@ -1,29 +1,23 @@
 //! Calls the library on real folders, for what a fake disk can't show.
 
+mod common;
+
 use std::ffi::OsStr;
 use std::fmt::Write;
 use std::fs;
 use std::os::unix::ffi::OsStrExt;
 use std::os::unix::fs::symlink;
-use std::path::{Path, PathBuf};
+use std::path::Path;
 use std::process::Command;
 use std::thread;
 
+use common::new_folder;
 use stet_pathlength::{
     check_folder, checked_folder_ratios, folder_ratios, normalize_folder, stet, Absorbance, Answer,
     BaselineRange, Defect, Pair, Problem, Reason, Spectrum, SystemFsError,
 };
 
 const SCAN: &str = "pathlength_um 200\n260 0.5\nend\n";
-
-fn new_folder(name: &str) -> PathBuf {
-    let folder = Path::new(env!("CARGO_TARGET_TMPDIR")).join(name);
-    if folder.exists() {
-        fs::remove_dir_all(&folder).unwrap();
-    }
-    fs::create_dir_all(&folder).unwrap();
-    folder
-}
 
 fn absorbance(text: &str) -> Absorbance {
     text.parse().unwrap()
@@ -233,7 +227,7 @@ fn calls_at_the_same_time_each_read_their_own_folder() {
     thread::scope(|scope| {
         for caller in 1..=4 {
             scope.spawn(move || {
-                let folder = new_folder(&format!("caller-{caller}"));
+                let folder = new_folder(format!("caller-{caller}"));
                 let scan = format!("pathlength_um 1000\n260 0.{caller}\nend\n");
                 fs::write(folder.join("a.scan"), scan).unwrap();
                 for _ in 0..50 {
