@@ -7,6 +7,7 @@ use std::fs;
 use std::net::Shutdown;
 use std::os::fd::OwnedFd;
 use std::os::unix::ffi::OsStrExt;
+use std::os::unix::fs::symlink;
 use std::os::unix::net::UnixStream;
 use std::path::{Path, PathBuf};
 use std::process::Command;
@@ -565,4 +566,109 @@ fn a_run_that_fails_prints_no_ratios() {
     fs::write(folder.join("50.scan"), "pathlength_um 50\n260 0.1").unwrap();
     let message = "50.scan, line 3: there's no `end` line, so the file may have been cut short\n";
     assert_eq!(run(&folder, "1.5 0.1 --ratio 260 280"), (1, "".into(), message.into()));
+}
+
+#[test]
+fn every_kind_of_warning_is_given_in_order() {
+    let scans = [(1000, "250 1\n260 3\n270 3"), (200, "250 0.3\n260 0.6\n270 2")];
+    let folder = write_folder("every-warning", &scans);
+    let csv = format!(
+        "{CHECKED_COLUMNS}
+1,250.000,1000,10.000000,10.000000,contradicted,200,15.000000
+2,260.000,200,30.000000,30.000000,unchecked,,
+2,270.000,,,,,,
+"
+    );
+    let disagreements = "didn't join 1000 µm at 250.000 nm to 200 µm at 260.000 nm: \
+                         they give 10.000000 and 15.000000 at 250.000 nm\n\
+                         200 µm contradicts 1000 µm: 1 from 250.000 to 250.000 nm\n";
+    let missing = "no pathlength is under the limit: 1 from 270.000 to 270.000 nm\n";
+    let args = "1.5 0 --check 3 0.008";
+    assert_eq!(run(&folder, args), (2, csv, format!("{disagreements}{missing}")));
+    assert_ratios(&folder, args, &["260.000,260.000,1.000,"], 2, disagreements);
+}
+
+#[test]
+fn a_much_shorter_witness_has_a_wide_allowance() {
+    let folder = write_folder("weak-witness", &[(1000, "260 1.45"), (10, "260 0.022")]);
+    let row = "1,260.000,1000,14.500000,14.500000,confirmed,10,22.000000";
+    let csv = format!("{CHECKED_COLUMNS}\n{row}\n");
+    assert_eq!(run(folder, "1.5 0 --check 3 0.008"), (0, csv, "".into()));
+}
+
+#[test]
+fn pathlengths_that_disagree_are_divided_if_a_third_links_them() {
+    let long = (1000, "260 3\n270 3\n280 1.4");
+    let link = (200, "260 1.6\n270 0.8\n280 0.2818");
+    let short = (50, "260 0.4\n270 0.2\n280 0.0709");
+    let folder = write_folder("linked-by-a-third", &[long, link, short]);
+    assert_ratios(folder, "1.5 0.1", &["260.000,280.000,5.714,"], 0, "");
+
+    let folder = write_folder("linked-by-a-third", &[long, short]);
+    let rows = ["260.000,280.000,,50 µm can't be joined to 1000 µm"];
+    let report = "didn't join 50 µm at 270.000 nm to 1000 µm at 280.000 nm: \
+                  they give 14.180000 and 14.000000 at 280.000 nm\n";
+    assert_ratios(folder, "1.5 0.1", &rows, 2, report);
+}
+
+#[test]
+fn baselines_are_taken_off_at_a_wavelength_that_a_third_scan_lacks() {
+    let joins = "didn't join 1000 µm at 250.000 nm to 200 µm at 260.000 nm: \
+                 they give 5.000000 and 7.000000 at 270.000 nm\n\
+                 didn't join 200 µm at 260.000 nm to 1000 µm at 340.000 nm: \
+                 they give 7.000000 and 5.000000 at 270.000 nm\n";
+    for (at_270, [first, second, third], code, errors) in
+        [("0.16", [1, 1, 1], 0, ""), ("0.2", [1, 2, 3], 2, joins)]
+    {
+        let scans = [
+            (1000, "250 1.1\n260 3\n270 0.6\n340 0.1"),
+            (200, &format!("250 0.26\n260 0.66\n270 {at_270}\n340 0.06")),
+            (50, "250 0.05\n260 0.15\n340 0"),
+        ];
+        let folder = write_folder("third-lacks-a-row", &scans);
+        let csv = format!(
+            "{CHECKED_COLUMNS}
+{first},250.000,1000,11.000000,10.000000,confirmed,200,10.000000
+{second},260.000,200,33.000000,30.000000,confirmed,50,30.000000
+{third},340.000,1000,1.000000,0.000000,confirmed,200,0.000000
+"
+        );
+        let args = "1.5 0 --check 3 0.008 --baseline 330 350";
+        assert_eq!(run(folder, args), (code, csv, errors.into()));
+    }
+}
+
+#[test]
+fn a_link_that_goes_by_way_of_the_outside_is_refused() {
+    let folder = new_folder("d");
+    fs::write(folder.join("raw"), "pathlength_um 200\n260 0.5\nend").unwrap();
+    symlink("../d/raw", folder.join("a.scan")).unwrap();
+    let message = "can't read a.scan: access is denied\n";
+    assert_eq!(run(folder, "1.5 0"), (1, "".into(), message.into()));
+}
+
+#[test]
+fn a_comment_runs_on_past_a_unicode_line_break_and_utf16_is_refused() {
+    let folder = new_folder("unicode");
+    let text = "pathlength_um 200\n260 0.5 # peak\u{2028}270 0.4\nend\n";
+    fs::write(folder.join("a.scan"), text).unwrap();
+    let csv = "segment,wavelength_nm,pathlength_um,absorbance_10mm\n1,260.000,200,25.000000\n";
+    assert_eq!(run(&folder, "1.5 0"), (0, csv.into(), "".into()));
+
+    let utf16: Vec<_> =
+        format!("\u{FEFF}{text}").encode_utf16().flat_map(u16::to_le_bytes).collect();
+    fs::write(folder.join("a.scan"), utf16).unwrap();
+    let message =
+        "a.scan, line 1: there's a zero byte, so the file is damaged or isn't UTF-8 text\n";
+    assert_eq!(run(&folder, "1.5 0"), (1, "".into(), message.into()));
+}
+
+#[test]
+fn of_several_mistakes_an_option_is_reported_first_and_the_folder_last() {
+    for (args, message) in [
+        ("x 0 --check y 0", "the share has to be a number like 3, with at most 2 places"),
+        ("x 0", "the limit has to be a number like 0.1, with at most 6 places"),
+    ] {
+        assert_eq!(run("nowhere", args), (1, "".into(), format!("{message}\n")));
+    }
 }
