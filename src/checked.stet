@@ -1,9 +1,9 @@
 // Builds a checked run's spectrum, which has a corrected value and a verdict beside each value.
 
-import ./choice { Choice, is_right_choice }
+import ./choice { Choice }
 import ./comparison { Comparison, is_corrected }
-import ./scans { Absorbance, LinearLimit, Micrometres, Scans, Wavelength, is_common }
-import ./spectrum { Point, RejectedJoin, Spectrum, normalize }
+import ./scans { Absorbance, LinearLimit, Micrometres, Scans, Wavelength }
+import ./spectrum { Point, RejectedJoin, Spectrum, is_rightly_chosen, normalize }
 import ./verdict { Verdict, is_right_verdict, judge }
 
 // A spectrum on the 10 mm scale, with a verdict on every value.
@@ -57,10 +57,6 @@ pub fn check(scans: Scans, limit: LinearLimit, comparison: Comparison) -> Checke
   claim are_right_summaries(result.contradictions, points)
 
   Spectrum { segments, rejected_joins } = normalize(scans, limit, comparison)
-  prove every segment in segments {
-    every point in segment { segments.flat_map(part => part).has(point) }
-  }
-
   checked = check_segments(segments, scans, limit, comparison)
   contradictions = summarize(checked.flat_map(segment => segment))
   CheckedSpectrum { segments: checked, rejected_joins, contradictions }
@@ -73,7 +69,7 @@ fn check_segments(
   comparison: Comparison,
 ) -> List<List<CheckedPoint>> {
   proved require every segment in segments {
-    every point in segment { is_from(point, scans, limit) }
+    every point in segment { is_rightly_chosen(point, scans, limit) }
   }
 
   claim are_rightly_checked(result, segments, scans, limit, comparison)
@@ -87,7 +83,7 @@ fn check_point(
   limit: LinearLimit,
   comparison: Comparison,
 ) -> CheckedPoint {
-  proved require is_from(point, scans, limit)
+  proved require is_rightly_chosen(point, scans, limit)
 
   claim is_rightly_checked(result, point, scans, limit, comparison)
 
@@ -132,11 +128,6 @@ fn summarize(points: [CheckedPoint]) -> List<Summary> {
 
   keys = summaries.keys().sorted_by(((pathlength, witness)) => (-Int(pathlength), witness))
   keys.map(key => summaries[key])
-}
-
-spec fn is_from(point: Point, scans: Scans, limit: LinearLimit) -> Bool {
-  is_common(scans, point.wavelength)
-    and is_right_choice(point.choice, scans, point.wavelength, limit)
 }
 
 spec fn are_rightly_checked(

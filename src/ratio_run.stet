@@ -44,10 +44,6 @@ pub fn plain_ratios(
 
   comparison = Comparison { tolerance }
   spectrum = normalize(scans, limit, comparison)
-  prove every segment in spectrum.segments {
-    every point in segment { spectrum.segments.flat_map(part => part).has(point) }
-  }
-
   answers = answer_pairs(pairs, plain_values(spectrum.segments), scans, limit, comparison)
   Ratios { answers, rejected_joins: take spectrum.rejected_joins, contradictions: [] }
 }
@@ -91,11 +87,6 @@ pub fn checked_ratios(
   claim is_withheld_only_for_a_join(result)
 
   spectrum = check(scans, limit, comparison)
-  spec plain = normalize(scans, limit, comparison).segments
-  prove every segment in plain {
-    every point in segment { plain.flat_map(part => part).has(point) }
-  }
-
   values = corrected_values(spectrum.segments, comparison)
   Ratios {
     answers: answer_pairs(pairs, values, scans, limit, comparison),

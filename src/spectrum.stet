@@ -44,6 +44,14 @@ pub fn normalize(scans: Scans, limit: LinearLimit, comparison: Comparison) -> Sp
 
   claim is_stitched_right(result, scans, limit, comparison)
 
+  // The claims above are about the flattened points, but callers go through them a segment at a
+  // time. The step links the two, which the prover doesn't do by itself.
+  claim every segment in result.segments {
+    every point in segment { is_rightly_chosen(point, scans, limit) }
+  } by {
+    prove points.has(point)
+  }
+
   // The comparison only decides where the cuts are.
   claim points == choose_all(scans, limit)
 
@@ -120,6 +128,12 @@ fn stitch(points: [Point], scans: Scans, limit: LinearLimit, comparison: Compari
 }
 
 spec fn all_points(segments: [List<Point>]) -> [Point] { segments.flat_map(segment => segment) }
+
+// Whether all the scans have this point's wavelength, and it has the right choice.
+pub spec fn is_rightly_chosen(point: Point, scans: Scans, limit: LinearLimit) -> Bool {
+  is_common(scans, point.wavelength)
+    and is_right_choice(point.choice, scans, point.wavelength, limit)
+}
 
 // Whether the spectrum is cut at each switch between pathlengths that don't agree and nowhere else,
 // and lists each cut.
