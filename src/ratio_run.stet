@@ -1,6 +1,6 @@
 // Makes a run's spectrum, and answers pairs of wavelengths from it.
 
-import ./checked { CheckedPoint, Summary, check }
+import ./checked { CheckedPoint, CheckedValue, Summary, check }
 import ./comparison { Comparison, baseline_of }
 import ./ratio { Answer, Pair, Ratio, Value, Values, answer_pairs, are_right_answers, is_quotient }
 import ./scans { Absorbance, LinearLimit, Scans, Tolerance, Wavelength }
@@ -23,29 +23,34 @@ pub fn plain_ratios(
 ) -> Ratios {
   require not scans.is_empty()
 
-  spec run = normalize(scans, limit, Comparison { tolerance })
+  spec plain = Comparison { tolerance }
+  spec run = normalize(scans, limit, plain)
+  spec run_values = values_of(run.segments, plain)
 
   claim result.rejected_joins == run.rejected_joins and result.contradictions.is_empty()
-  claim are_right_answers(
-    result.answers,
-    pairs,
-    plain_values(run.segments),
-    scans,
-    limit,
-    Comparison { tolerance },
-  )
+  claim are_right_answers(result.answers, pairs, run_values, scans, limit, plain)
+  claim are_printed_quotients(result.answers, pairs, run.segments)
+  claim blames_a_join_only_if_one_was_refused(result)
 
-  // No ratio differs from what would be worked out by hand from the printed spectrum.
-  claim every i, pair in pairs {
-    if result.answers[i] is :ratio(ratio) { is_plain_quotient(ratio, pair, run.segments) }
+  // Only a checked run gives these reasons.
+  claim every answer in result.answers {
+    answer is not :no_ratio(:contradicted(_) | :within_noise(_))
   }
-
-  claim is_withheld_only_for_a_join(result)
 
   comparison = Comparison { tolerance }
   spectrum = normalize(scans, limit, comparison)
-  answers = answer_pairs(pairs, plain_values(spectrum.segments), scans, limit, comparison)
-  Ratios { answers, rejected_joins: take spectrum.rejected_joins, contradictions: [] }
+  values = values_of(spectrum.segments, comparison)
+
+  // The noise is 0, so a value that's within it gets an earlier reason, for not being over 0.
+  prove every _, entry in values {
+    if entry is some(value) and value.is_within_noise { value.absorbance <= 0 }
+  }
+
+  Ratios {
+    answers: answer_pairs(pairs, values, scans, limit, comparison),
+    rejected_joins: take spectrum.rejected_joins,
+    contradictions: [],
+  }
 }
 
 pub fn checked_ratios(
@@ -57,20 +62,12 @@ pub fn checked_ratios(
   require not scans.is_empty()
 
   spec run = check(scans, limit, comparison)
+  spec run_values = values_of(run.segments, comparison)
 
   claim result.rejected_joins == run.rejected_joins and result.contradictions == run.contradictions
-  claim are_right_answers(
-    result.answers,
-    pairs,
-    corrected_values(run.segments, comparison),
-    scans,
-    limit,
-    comparison,
-  )
-
-  claim every i, pair in pairs {
-    if result.answers[i] is :ratio(ratio) { is_corrected_quotient(ratio, pair, run.segments) }
-  }
+  claim are_right_answers(result.answers, pairs, run_values, scans, limit, comparison)
+  claim are_printed_quotients(result.answers, pairs, run.segments)
+  claim blames_a_join_only_if_one_was_refused(result)
 
   // No ratio hides a contradiction.
   claim every i, pair in pairs {
@@ -84,10 +81,8 @@ pub fn checked_ratios(
     if result.answers[i] is :ratio(_) { is_over_noise(run.segments, pair.second, comparison) }
   }
 
-  claim is_withheld_only_for_a_join(result)
-
   spectrum = check(scans, limit, comparison)
-  values = corrected_values(spectrum.segments, comparison)
+  values = values_of(spectrum.segments, comparison)
   Ratios {
     answers: answer_pairs(pairs, values, scans, limit, comparison),
     rejected_joins: take spectrum.rejected_joins,
@@ -95,70 +90,72 @@ pub fn checked_ratios(
   }
 }
 
-fn plain_values(segments: [List<Point>]) -> Values {
-  claim every wavelength, entry in result {
-    if entry is some(value) { has_plain_value(segments, wavelength, value.absorbance) }
-  }
+// A point of either kind of spectrum.
+trait RunPoint {
+  as_checked(self) -> CheckedPoint
 
-  claim every points in segments {
-    every point in points { result.has(point.wavelength) }
-  }
-
-  claim every wavelength, entry in result {
-    any segment, points in segments {
-      any point in points {
-        point.wavelength == wavelength and is_plain_value(entry, point, segment)
-      }
-    }
-  }
-
-  var values: Values = Map()
-  for segment, points in segments {
-    for point in points {
-      values[point.wavelength] = point.choice.map(choice => Value {
-        segment,
-        pathlength: choice.pathlength,
-        absorbance: choice.normalized,
-      })
-    }
-  }
-
-  values
+  // The value that a user would divide by hand, if this point is at that wavelength and has one.
+  spec printed_at(self, wavelength: Wavelength) -> Absorbance?
 }
 
-fn corrected_values(segments: [List<CheckedPoint>], comparison: Comparison) -> Values {
-  claim every wavelength, entry in result {
-    if entry is some(value) { has_corrected_value(segments, wavelength, value.absorbance) }
-  }
-
-  claim every wavelength, entry in result {
-    if entry is some(value) and not value.is_contradicted {
-      is_uncontradicted(segments, wavelength)
+Point is RunPoint {
+  // A plain run corrects nothing and checks nothing.
+  fn as_checked(self) -> CheckedPoint {
+    claim result.wavelength == @wavelength and result.value?.choice == @choice
+    claim if result.value is some(value) {
+      value.corrected == value.choice.normalized and value.verdict == :unchecked
     }
+
+    value = @choice.map(choice => CheckedValue {
+      choice,
+      corrected: choice.normalized,
+      verdict: :unchecked,
+    })
+
+    CheckedPoint { wavelength: @wavelength, value }
   }
 
-  claim every wavelength, entry in result {
-    if entry is some(value) and not value.is_within_noise {
-      is_over_noise(segments, wavelength, comparison)
-    }
+  spec fn printed_at(self, wavelength: Wavelength) -> Absorbance? {
+    if @wavelength == wavelength { @choice?.normalized } else { none }
+  }
+}
+
+CheckedPoint is RunPoint {
+  fn as_checked(self) -> CheckedPoint {
+    claim result == self
+
+    self
   }
 
+  spec fn printed_at(self, wavelength: Wavelength) -> Absorbance? {
+    if @wavelength == wavelength { @value?.corrected } else { none }
+  }
+}
+
+// Returns a spectrum's values by their wavelengths.
+fn values_of<P: RunPoint>(segments: [List<P>], comparison: Comparison) -> Values {
   claim every points in segments {
-    every point in points { result.has(point.wavelength) }
+    every point in points { result.has(point.as_checked().wavelength) }
   }
 
   claim every wavelength, entry in result {
     any segment, points in segments {
       any point in points {
-        point.wavelength == wavelength and is_corrected_value(entry, point, segment, comparison)
+        is_entry_of(wavelength, entry, point.as_checked(), segment, comparison)
       }
     }
+  }
+
+  // This follows from the claim above, but the prover needs it to find the two values of a ratio.
+  claim every wavelength, entry in result {
+    if entry is some(value) { is_printed(segments, wavelength, value.absorbance) }
   }
 
   var values: Values = Map()
   for segment, points in segments {
     for point in points {
-      values[point.wavelength] = point.value.map(value => Value {
+      checked = point.as_checked()
+      values[checked.wavelength] = checked.value.map(value => Value {
         segment,
         pathlength: value.choice.pathlength,
         absorbance: value.corrected,
@@ -171,22 +168,15 @@ fn corrected_values(segments: [List<CheckedPoint>], comparison: Comparison) -> V
   values
 }
 
-spec fn is_plain_value(entry: Value?, point: Point, segment: Int) -> Bool {
-  value = entry else return point.choice is none
-  point.choice is some(choice)
-    and value.segment == segment
-    and value.pathlength == choice.pathlength
-    and value.absorbance == choice.normalized
-    and not value.is_contradicted
-    and not value.is_within_noise
-}
-
-spec fn is_corrected_value(
+// Whether a wavelength and its entry say just what this point does.
+spec fn is_entry_of(
+  wavelength: Wavelength,
   entry: Value?,
   point: CheckedPoint,
   segment: Int,
   comparison: Comparison,
 ) -> Bool {
+  if point.wavelength != wavelength { return false }
   value = entry else return point.value is none
   point.value is some(checked)
     and value.segment == segment
@@ -197,53 +187,38 @@ spec fn is_corrected_value(
       == (checked.choice.reading - baseline_of(comparison, value.pathlength) <= comparison.noise)
 }
 
-// Whether a run with no refused join gives only the reasons that are about the values themselves.
-spec fn is_withheld_only_for_a_join(ratios: Ratios) -> Bool {
+spec fn blames_a_join_only_if_one_was_refused(ratios: Ratios) -> Bool {
   every answer in ratios.answers {
     if answer is :no_ratio(:not_joined(..)) { not ratios.rejected_joins.is_empty() }
   }
 }
 
-spec fn is_plain_quotient(ratio: Ratio, pair: Pair, segments: [List<Point>]) -> Bool {
-  any first: Absorbance {
-    any second: Absorbance {
-      has_plain_value(segments, pair.first, first)
-        and has_plain_value(segments, pair.second, second)
-        and is_quotient(ratio, first, second)
-    }
-  }
-}
-
-spec fn has_plain_value(segments: [List<Point>], at: Wavelength, value: Absorbance) -> Bool {
-  opaque
-  any points in segments {
-    any point in points { point.wavelength == at and point.choice?.normalized == value }
-  }
-}
-
-spec fn is_corrected_quotient(ratio: Ratio, pair: Pair, segments: [List<CheckedPoint>]) -> Bool {
-  any first: Absorbance {
-    any second: Absorbance {
-      has_corrected_value(segments, pair.first, first)
-        and has_corrected_value(segments, pair.second, second)
-        and is_quotient(ratio, first, second)
-    }
-  }
-}
-
-spec fn has_corrected_value(
-  segments: [List<CheckedPoint>],
-  at: Wavelength,
-  value: Absorbance,
+// Whether each ratio is what would be worked out by hand from the printed spectrum.
+spec fn are_printed_quotients<P: RunPoint>(
+  answers: [Answer],
+  pairs: [Pair],
+  segments: [List<P>],
 ) -> Bool {
-  opaque
+  every i, pair in pairs {
+    if answers[i] is :ratio(ratio) {
+      any first: Absorbance {
+        any second: Absorbance {
+          is_printed(segments, pair.first, first)
+            and is_printed(segments, pair.second, second)
+            and is_quotient(ratio, first, second)
+        }
+      }
+    }
+  }
+}
+
+spec fn is_printed<P: RunPoint>(segments: [List<P>], at: Wavelength, value: Absorbance) -> Bool {
   any points in segments {
-    any point in points { point.wavelength == at and point.value?.corrected == value }
+    any point in points { point.printed_at(at) == value }
   }
 }
 
 spec fn is_uncontradicted(segments: [List<CheckedPoint>], at: Wavelength) -> Bool {
-  opaque
   any points in segments {
     any point in points {
       point.wavelength == at and point.value?.verdict is some(:confirmed(..) | :unchecked)
@@ -256,7 +231,6 @@ spec fn is_over_noise(
   at: Wavelength,
   comparison: Comparison,
 ) -> Bool {
-  opaque
   any points in segments {
     any point in points {
       point.wavelength == at
