@@ -1,4 +1,9 @@
 // Normalizes microvolume scans of one drop, taken at several pathlengths, to one 10 mm spectrum.
+// Each export reads the drop in the same way, and then makes one of these from its scans:
+//
+//                  the spectrum       its ratios
+//   a plain run    normalize_folder   folder_ratios
+//   a checked run  check_folder       checked_folder_ratios
 
 must not panic
 
@@ -11,9 +16,15 @@ import ./src/folder { Problem, read_scans }
 import ./src/ratio { Pair }
 import ./src/ratio_run { Ratios, checked_ratios, plain_ratios }
 import ./src/scans {
-  LinearLimit, Noise, Scans, Share, Tolerance, Wavelength, common_wavelengths, is_common,
+  LinearLimit, Noise, Scans, Share, Tolerance, Wavelength, has_common_wavelength, is_common,
 }
 import ./src/spectrum { Spectrum, normalize }
+
+// These hold for every export. Nothing is written. package.stet lets this module read anywhere, so
+// all reading has to go through one grant, which is made once in a call.
+claim never uses files except [files.read]
+claim never uses files except [read_scans]
+claim before read_scans(_) { read_scans never called }
 
 // Reads the .scan files in `folder`, except those whose names begin with `._`, and nothing outside
 // it. At each wavelength that they all have, it chooses the longest pathlength whose reading is
@@ -24,16 +35,9 @@ import ./src/spectrum { Spectrum, normalize }
 // look at `rejected_joins` before you put its segments together.
 export fn normalize_folder(folder: Str, limit: LinearLimit, tolerance: Tolerance) waits -> Spectrum
     fails Problem {
-  claim never uses files except [files.read]
-
-  // package.stet lets this read anywhere, so all reading has to go through the one grant.
-  claim never uses files except [read_scans]
-  claim read_scans.calls.size <= 1
-
-  claim if fails problem { is_real_problem(problem) }
-
+  claim if fails problem { is_problem_with_drop(problem) }
   claim if succeeds {
-    any read_scans(_) returned scans {
+    any read_drop(_) returned scans {
       identical(result, normalize(scans, limit, Comparison { tolerance }))
     }
   }
@@ -41,10 +45,7 @@ export fn normalize_folder(folder: Str, limit: LinearLimit, tolerance: Tolerance
   // A call that succeeds never leaves its caller with nothing.
   claim if succeeds { result.segments.any(segment => not segment.is_empty()) }
 
-  scans = read_scans(grant(folder))
-  spectrum = normalize(scans, limit, Comparison { tolerance })
-  if spectrum.segments.is_empty() { fail Problem.no_common_wavelength }
-  spectrum
+  normalize(read_drop(folder), limit, Comparison { tolerance })
 }
 
 // Reads the folder and chooses pathlengths as `normalize_folder` does, and gives each value a
@@ -66,40 +67,18 @@ export fn check_folder(
   noise: Noise,
   baseline_range: BaselineRange?,
 ) waits -> CheckedSpectrum fails Problem | BaselineProblem {
-  claim never uses files except [files.read]
-  claim never uses files except [read_scans]
-  claim read_scans.calls.size <= 1
-
-  claim if fails Problem(problem) { is_real_problem(problem) }
-
-  claim if fails BaselineProblem(problem) {
-    baseline_range is some(range) and any read_scans(_) returned scans {
-      find_baselines(scans, limit, range) fails cause and cause == problem
-    }
-  }
-
+  claim if fails Problem(problem) { is_problem_with_drop(problem) }
+  claim if fails BaselineProblem(problem) { is_problem_with_range(problem, limit, baseline_range) }
   claim if succeeds {
-    any read_scans(_) returned scans {
-      if baseline_range is some(range) {
-        find_baselines(scans, limit, range) returns baselines
-          and identical(result, check(scans, limit, Comparison {
-            tolerance,
-            share,
-            noise,
-            baselines,
-          }))
-      } else {
-        identical(result, check(scans, limit, Comparison { tolerance, share, noise }))
-      }
+    any read_drop(_) returned scans {
+      checked_comparison(scans, limit, tolerance, share, noise, baseline_range) returns comparison
+        and identical(result, check(scans, limit, comparison))
     }
   }
 
   claim if succeeds { result.segments.any(segment => not segment.is_empty()) }
 
   scans = read_drop(folder)
-
-  // Naming a wavelength that the spectrum will have saves the prover a long search.
-  prove is_common(scans, common_wavelengths(scans)[0])
   check(scans, limit, checked_comparison(scans, limit, tolerance, share, noise, baseline_range))
 }
 
@@ -113,15 +92,10 @@ export fn folder_ratios(
   tolerance: Tolerance,
   pairs: [Pair],
 ) waits -> Ratios fails Problem {
-  claim never uses files except [files.read]
-  claim never uses files except [read_scans]
-  claim read_scans.calls.size <= 1
-
-  claim if fails problem { is_real_problem(problem) }
+  claim if fails problem { is_problem_with_drop(problem) }
   claim if succeeds {
-    any read_scans(_) returned scans {
-      not common_wavelengths(scans).is_empty()
-        and identical(result, plain_ratios(scans, limit, tolerance, pairs))
+    any read_drop(_) returned scans {
+      identical(result, plain_ratios(scans, limit, tolerance, pairs))
     }
   }
 
@@ -143,37 +117,12 @@ export fn checked_folder_ratios(
   baseline_range: BaselineRange?,
   pairs: [Pair],
 ) waits -> Ratios fails Problem | BaselineProblem {
-  claim never uses files except [files.read]
-  claim never uses files except [read_scans]
-  claim read_scans.calls.size <= 1
-
-  claim if fails Problem(problem) { is_real_problem(problem) }
-  claim if fails BaselineProblem(problem) {
-    baseline_range is some(range) and any read_scans(_) returned scans {
-      find_baselines(scans, limit, range) fails cause and cause == problem
-    }
-  }
-
+  claim if fails Problem(problem) { is_problem_with_drop(problem) }
+  claim if fails BaselineProblem(problem) { is_problem_with_range(problem, limit, baseline_range) }
   claim if succeeds {
-    any read_scans(_) returned scans {
-      not common_wavelengths(scans).is_empty()
-        and if baseline_range is some(range) {
-          find_baselines(scans, limit, range) returns baselines
-            and identical(
-              result,
-              checked_ratios(
-                scans,
-                limit,
-                Comparison { tolerance, share, noise, baselines },
-                pairs,
-              ),
-            )
-        } else {
-          identical(
-            result,
-            checked_ratios(scans, limit, Comparison { tolerance, share, noise }, pairs),
-          )
-        }
+    any read_drop(_) returned scans {
+      checked_comparison(scans, limit, tolerance, share, noise, baseline_range) returns comparison
+        and identical(result, checked_ratios(scans, limit, comparison, pairs))
     }
   }
 
@@ -184,8 +133,12 @@ export fn checked_folder_ratios(
 
 // Reads a folder's scans, and fails if they have no wavelength in common.
 fn read_drop(folder: Str) -> Scans {
+  claim if succeeds {
+    has_common_wavelength(result) and any read_scans(_) returned scans { identical(result, scans) }
+  }
+
   scans = read_scans(grant(folder))
-  if common_wavelengths(scans).is_empty() { fail Problem.no_common_wavelength }
+  if not has_common_wavelength(scans) { fail Problem.no_common_wavelength }
   scans
 }
 
@@ -195,6 +148,7 @@ fn grant(folder: Str) -> grants.Readable {
   grants.readable(system.any_path(system.decode_file_name(folder)))
 }
 
+// Returns how a checked run compares these scans. It has baselines only if there's a range.
 fn checked_comparison(
   scans: Scans,
   limit: LinearLimit,
@@ -205,18 +159,38 @@ fn checked_comparison(
 ) -> Comparison {
   require not scans.is_empty()
 
+  claim if succeeds {
+    (result.tolerance, result.share, result.noise) == (tolerance, share, noise)
+  }
+
+  claim if succeeds and baseline_range is none { result.baselines.is_empty() }
+  claim if succeeds and baseline_range is some(range) {
+    find_baselines(scans, limit, range) returns baselines and identical(result.baselines, baselines)
+  }
+
   var comparison = Comparison { tolerance, share, noise }
   if baseline_range is some(range) { comparison.baselines = find_baselines(scans, limit, range) }
   comparison
 }
 
-// Whether reading the folder really met this problem.
-spec fn is_real_problem(problem: Problem) -> Bool {
+// Whether `read_scans` failed with this problem, or its scans really have no wavelength in common.
+spec fn is_problem_with_drop(problem: Problem) -> Bool {
   if problem is :no_common_wavelength {
     any read_scans(_) returned scans {
       every wavelength: Wavelength { not is_common(scans, wavelength) }
     }
   } else {
     any read_scans(_) failed cause { cause == problem }
+  }
+}
+
+// Whether there's a baseline range, and it gives this problem with the scans that were read.
+spec fn is_problem_with_range(
+  problem: BaselineProblem,
+  limit: LinearLimit,
+  baseline_range: BaselineRange?,
+) -> Bool {
+  baseline_range is some(range) and any read_drop(_) returned scans {
+    find_baselines(scans, limit, range) fails cause and cause == problem
   }
 }

@@ -53,6 +53,16 @@ pub fn common_wavelengths(scans: Scans) -> List<Wavelength> {
   first.keys().filter(wavelength => scans.all((_, scan) => scan.has(wavelength))).sorted()
 }
 
+// This stops at the first that it finds, so it costs little beside `common_wavelengths`.
+pub fn has_common_wavelength(scans: Scans) -> Bool {
+  require not scans.is_empty()
+
+  claim result == any wavelength: Wavelength { is_common(scans, wavelength) }
+
+  first = scans[scans.keys()[0]]
+  first.any((wavelength, _) => scans.all((_, scan) => scan.has(wavelength)))
+}
+
 // Returns the scans' pathlengths, in descending order.
 pub fn longest_first(scans: Scans) -> List<Micrometres> {
   claim every pathlength: Micrometres { result.has(pathlength) == scans.has(pathlength) }

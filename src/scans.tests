@@ -6,6 +6,7 @@ test "only wavelengths that every scan has are common, and they come out in orde
   ])
 
   expect common_wavelengths(scans) == [260.5, 280]
+  expect has_common_wavelength(scans)
 }
 
 test "scans of different ranges have nothing in common" {
@@ -13,4 +14,5 @@ test "scans of different ranges have nothing in common" {
     Map.of_pairs([(1000, Map.of_pairs([(260, 0.1)])), (200, Map.of_pairs([(260.001, 0.1)]))])
 
   expect common_wavelengths(scans).is_empty()
+  expect not has_common_wavelength(scans)
 }
