@@ -1,7 +1,7 @@
 // Judges a value by its witness, which is the next shorter pathlength in the folder, and by its
 // floor, which is the corrected value that the next longer one would have if it read the limit.
 
-import ./choice { Choice, is_linear, is_right_choice }
+import ./choice { Choice, is_right_choice }
 import ./comparison { Comparison, baseline_of, exact_excess, is_corrected }
 import ./scans { Absorbance, LinearLimit, Micrometres, Scans, Wavelength, is_common }
 
@@ -53,8 +53,6 @@ fn ask_witness(
 ) -> Verdict {
   proved require is_common(scans, wavelength)
 
-  claim is_witness_verdict(result, scans, wavelength, choice, limit, comparison)
-
   witness = find_witness(scans, choice.pathlength) else return :unchecked
   reading = scans[witness][wavelength]
   if reading >= limit { return :contradicted(witness, none) }
@@ -95,7 +93,7 @@ fn find_next_longer(scans: Scans, pathlength: Micrometres) -> Micrometres? {
   longer
 }
 
-// Whether `verdict` is true of this value, as its type describes it.
+// Whether `verdict` is true of this value. The arms follow the table in README.md.
 pub spec fn is_right_verdict(
   verdict: Verdict,
   scans: Scans,
@@ -104,50 +102,56 @@ pub spec fn is_right_verdict(
   limit: LinearLimit,
   comparison: Comparison,
 ) -> Bool {
-  if verdict is :contradicted(longer, none) and longer > choice.pathlength {
-    return is_ruled_out_by(longer, scans, wavelength, choice, limit, comparison)
-      and every witness, scan in scans {
-        if is_witness(witness, scans, choice.pathlength) {
-          is_linear(scan, wavelength, limit)
-            and exact_excess(
-              comparison,
-              choice.reading,
-              choice.pathlength,
-              scan[wavelength],
-              witness,
-            ) <= 0
-        }
-      }
+  witness_objects = any witness, _ in scans {
+    is_witness(witness, scans, choice.pathlength)
+      and not supports(witness, scans, wavelength, choice, limit, comparison)
   }
 
-  is_witness_verdict(verdict, scans, wavelength, choice, limit, comparison)
-    and (verdict is :contradicted(..) or every longer, _ in scans {
-      not is_ruled_out_by(longer, scans, wavelength, choice, limit, comparison)
-    })
+  is_ruled_out = any longer, _ in scans {
+    is_ruled_out_by(longer, scans, wavelength, choice, limit, comparison)
+  }
+
+  match verdict {
+    :confirmed(witness, value) => is_witness(witness, scans, choice.pathlength)
+      and is_value_of(witness, value, scans, wavelength, limit, comparison)
+      and not witness_objects
+      and not is_ruled_out
+    :contradicted(other, value) => if witness_objects {
+      is_witness(other, scans, choice.pathlength)
+        and is_value_of(other, value, scans, wavelength, limit, comparison)
+    } else {
+      is_ruled_out_by(other, scans, wavelength, choice, limit, comparison) and value is none
+    }
+    :unchecked => is_shortest(scans, choice.pathlength) and not is_ruled_out
+  }
 }
 
-// Whether `verdict` is what the witness alone says of this value.
-spec fn is_witness_verdict(
-  verdict: Verdict,
+// Whether `witness` is under the limit here, and agrees with this value.
+spec fn supports(
+  witness: Micrometres,
   scans: Scans,
   wavelength: Wavelength,
   choice: Choice,
   limit: LinearLimit,
   comparison: Comparison,
 ) -> Bool {
-  (witness, corrected): (Micrometres, Absorbance?) = match verdict {
-    :confirmed(by, value) => (by, value)
-    :contradicted(by, value) => (by, value)
-    :unchecked => return is_shortest(scans, choice.pathlength)
-  }
+  scans.get(witness)?.get(wavelength) is some(reading)
+    and reading < limit
+    and exact_excess(comparison, choice.reading, choice.pathlength, reading, witness) <= 0
+}
 
-  if not is_witness(witness, scans, choice.pathlength) { return false }
-  reading = scans[witness].get(wavelength) else return false
-  value = corrected else return reading >= limit
-  reading < limit
-    and is_corrected(value, comparison, reading, witness)
-    and (verdict is :confirmed(..))
-      == (exact_excess(comparison, choice.reading, choice.pathlength, reading, witness) <= 0)
+// Whether `value` is the witness's corrected value, or is none if it's at or over the limit.
+spec fn is_value_of(
+  witness: Micrometres,
+  value: Absorbance?,
+  scans: Scans,
+  wavelength: Wavelength,
+  limit: LinearLimit,
+  comparison: Comparison,
+) -> Bool {
+  reading = scans.get(witness)?.get(wavelength) else return false
+  corrected = value else return reading >= limit
+  reading < limit and is_corrected(corrected, comparison, reading, witness)
 }
 
 // Whether `longer` is the next longer pathlength, is at or over the limit, and so sets a floor
