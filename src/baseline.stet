@@ -49,7 +49,7 @@ pub fn find_baselines(scans: Scans, limit: LinearLimit, range: BaselineRange) ->
     }
   }
 
-  claim if fails problem { is_real_problem(problem, scans, limit, range) }
+  claim if fails problem { is_true_of_range(problem, scans, limit, range) }
 
   wavelengths = baseline_wavelengths(scans, range)
   if wavelengths.is_empty() { fail BaselineProblem.no_wavelength }
@@ -117,7 +117,8 @@ pub spec fn is_mean(baseline: Reading, scan: Scan, wavelengths: [Wavelength]) ->
   baseline.units * wavelengths.size <= total < (baseline.units + 1) * wavelengths.size
 }
 
-spec fn is_real_problem(
+// Whether the range really has no wavelength, or the reading that's named isn't under the limit.
+spec fn is_true_of_range(
   problem: BaselineProblem,
   scans: Scans,
   limit: LinearLimit,

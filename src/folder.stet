@@ -48,7 +48,7 @@ pub fn read_scans(folder: grants.Readable) -> Scans {
 
   // A good folder is never refused, however large its scans are.
   claim before grants.Readable.read(_, _, max_bytes) { max_bytes == system.no_limit }
-  claim if fails problem { has_happened(problem) }
+  claim if fails problem { was_met_while_reading(problem) }
 
   names = folder.list_names(".") catch e { fail Problem.unreadable_folder(e.reason) }
 
@@ -119,8 +119,8 @@ spec fn was_read_as(name: Str, pathlength: Micrometres, scan: Scan) -> Bool {
   }
 }
 
-// Whether reading the folder really met this problem.
-spec fn has_happened(problem: Problem) -> Bool {
+// Whether the listing and the files that were read really show this problem.
+spec fn was_met_while_reading(problem: Problem) -> Bool {
   match problem {
     :unreadable_folder(reason) => any grants.Readable.list_names(_, _) failed e {
       e.reason == reason

@@ -26,7 +26,7 @@ pub fn find_mismatch(
 
   claim (result is none) == agree(scans, before, after, limit, comparison)
   claim if result is some(mismatch) {
-    is_right_reason(mismatch, scans, before, after, limit, comparison)
+    is_right_mismatch(mismatch, scans, before, after, limit, comparison)
   }
 
   // A refusal's values are rounded just as the spectrum's are, even on a tie.
@@ -98,7 +98,7 @@ pub spec fn agree(
 }
 
 // Whether `mismatch` is true of these two pathlengths, as its type describes it.
-pub spec fn is_right_reason(
+pub spec fn is_right_mismatch(
   mismatch: Mismatch,
   scans: Scans,
   a: Micrometres,

@@ -74,7 +74,7 @@ pub fn answer_pairs(
   limit: LinearLimit,
   comparison: Comparison,
 ) -> List<Answer> {
-  proved require are_from(values, scans)
+  proved require has_scan_for_each_value(values, scans)
 
   claim are_right_answers(result, pairs, values, scans, limit, comparison)
 
@@ -95,10 +95,11 @@ fn answer_pair(
   comparison: Comparison,
   edit compared: Compared,
 ) -> Answer {
-  proved require are_from(values, scans), is_true(compared, scans, limit, comparison)
+  proved require has_scan_for_each_value(values, scans),
+    is_rightly_remembered(compared, scans, limit, comparison)
 
   claim is_right_answer(result, pair, values, scans, limit, comparison)
-  claim is_true(compared, scans, limit, comparison)
+  claim is_rightly_remembered(compared, scans, limit, comparison)
 
   at_first = values.get(pair.first) else return :no_ratio(:not_in_spectrum(pair.first))
   first = at_first else return :no_ratio(:no_value(pair.first))
@@ -134,13 +135,13 @@ fn divide(first: Absorbance, second: Absorbance) -> Ratio? {
   Ratio.of(try Quotient.from_ratio(first.units, second.units, :half_even))
 }
 
-spec fn are_from(values: Values, scans: Scans) -> Bool {
+spec fn has_scan_for_each_value(values: Values, scans: Scans) -> Bool {
   every _, entry in values {
     if entry is some(value) { scans.has(value.pathlength) }
   }
 }
 
-spec fn is_true(
+spec fn is_rightly_remembered(
   compared: Compared,
   scans: Scans,
   limit: LinearLimit,

@@ -2,7 +2,7 @@
 
 import ./choice { Choice, choose, is_right_choice }
 import ./comparison { Comparison }
-import ./overlap { Mismatch, agree, find_mismatch, is_right_reason }
+import ./overlap { Mismatch, agree, find_mismatch, is_right_mismatch }
 import ./scans { LinearLimit, Micrometres, Scans, Wavelength, common_wavelengths, is_common }
 
 // A spectrum on the 10 mm scale.
@@ -86,7 +86,7 @@ fn stitch(points: [Point], scans: Scans, limit: LinearLimit, comparison: Compari
     invariant every pair, known in compared {
       (known is none) == agree(scans, pair.0, pair.1, limit, comparison)
         and (if known is some(mismatch) {
-          is_right_reason(mismatch, scans, pair.0, pair.1, limit, comparison)
+          is_right_mismatch(mismatch, scans, pair.0, pair.1, limit, comparison)
         })
     }
 
@@ -107,11 +107,11 @@ fn stitch(points: [Point], scans: Scans, limit: LinearLimit, comparison: Compari
     if point.choice is some(choice) {
       after = JoinSide { wavelength: point.wavelength, pathlength: choice.pathlength }
       if previous is some(before) and before.pathlength != after.pathlength {
-        verdict = compared.get_or_insert_by((before.pathlength, after.pathlength), () => {
+        found = compared.get_or_insert_by((before.pathlength, after.pathlength), () => {
           find_mismatch(scans, before.pathlength, after.pathlength, limit, comparison)
         })
 
-        if verdict is some(mismatch) {
+        if found is some(mismatch) {
           rejected_joins.push(RejectedJoin { before, after, mismatch })
           segments.push(replace(edit segment, []))
         }
@@ -184,7 +184,7 @@ spec fn is_rightly_rejected(
     and side_of(first) == join.after
     and join.before.pathlength != join.after.pathlength
     and not agree(scans, join.before.pathlength, join.after.pathlength, limit, comparison)
-    and is_right_reason(
+    and is_right_mismatch(
       join.mismatch, scans, join.before.pathlength, join.after.pathlength, limit, comparison,
     )
 }
