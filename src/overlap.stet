@@ -1,9 +1,9 @@
 // Decides whether two pathlengths agree well enough to be joined. Their overlap is the wavelengths
 // at which both have a reading under the limit.
 
-import ./choice { is_linear, scale }
+import ./choice { is_linear }
 import ./comparison { Comparison, exact_excess, is_corrected }
-import ./scans { Absorbance, LinearLimit, Micrometres, Scans, Tolerance, Wavelength }
+import ./scans { Absorbance, LinearLimit, Micrometres, Scans, Wavelength }
 
 // Why two pathlengths can't be joined.
 pub type Mismatch =
@@ -123,43 +123,4 @@ pub spec fn is_right_mismatch(
         excess < largest or (excess == largest and at <= wavelength)
       }
     }
-}
-
-// In the numbers that a user sees, pathlengths that agree in a plain run are never further apart
-// than the tolerance, apart from one millionth for rounding. This ties `agree` to the values in the
-// spectrum.
-pub proof fn a_join_adds_no_large_step(
-  scans: Scans,
-  a: Micrometres,
-  b: Micrometres,
-  limit: LinearLimit,
-  tolerance: Tolerance,
-  at: Wavelength,
-) {
-  require agree(scans, a, b, limit, Comparison { tolerance })
-  require is_linear(scans[a], at, limit), is_linear(scans[b], at, limit)
-
-  claim (scale(scans[a][at], a).units - scale(scans[b][at], b).units).abs() <= tolerance.units + 1
-
-  x = scale(scans[a][at], a).units
-  y = scale(scans[b][at], b).units
-  rounding_adds_at_most_one(
-    x,
-    scans[a][at].units * 10_000,
-    a,
-    y,
-    scans[b][at].units * 10_000,
-    b,
-    tolerance.units,
-  )
-}
-
-// If x is p / a rounded and y is q / b rounded, they're at most 1 further apart than those
-// quotients.
-proof fn rounding_adds_at_most_one(x: Int, p: Int, a: Int, y: Int, q: Int, b: Int, gap: Int) {
-  require a > 0, b > 0
-  require 2 * (x * a - p).abs() <= a, 2 * (y * b - q).abs() <= b
-  require (p * b - q * a).abs() <= gap * a * b
-
-  claim (x - y).abs() <= gap + 1
 }

@@ -1,4 +1,4 @@
-import ./scans { Reading }
+import ./scans { Reading, Tolerance }
 
 // Compares scans at 1000 µm and 200 µm, with a limit of 1.5.
 fn compare(
