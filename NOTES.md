@@ -51,19 +51,15 @@ spectrum or for ratios.
 - Wavelengths match only if they're equal as numbers.
 - Two pathlengths are compared even at wavelengths that a third scan lacks, and their baselines are
   taken off there too.
-- A plain run's joins are judged on exact values, before rounding.
 - If wavelengths with no value lie between two different pathlengths, that is still a join. When
   it's refused, they stay in the earlier segment.
 - A summary counts its values even if they're in several segments, or have others between them. A
   value counts only in the summary of the pathlength that its row names.
-- Two values in one segment are already joined, so they can be divided even if their pathlengths
-  only agree by way of a third.
 - A comment runs on past any break that isn't LF, CR LF or CR, such as U+2028.
 - A zero byte is an error even in a comment, since it may be where a crash lost some rows. So a
   file in UTF-16 is an error too.
 - A number with too many decimal places is an error, and isn't rounded. So is an absorbance over
   900,000,000, which might not fit once scaled, or a pathlength that doesn't fit in 32 bits.
-- A baseline range's ends are wavelengths, so they're over 0 and have at most 3 decimal places.
 - A problem with the folder is reported before one with the baseline range. If several readings in
   the range are at or over the limit, the error names the longest such pathlength, and its lowest
   such wavelength.

@@ -78,6 +78,17 @@ fn unwritable() -> OwnedFd {
 }
 
 #[test]
+fn the_readmes_examples_print_what_it_shows() {
+    let readme = include_str!("../../../README.md");
+    let check = "1.5 0 --check 3 0.008 --baseline 330 350";
+    for args in [&format!("{check} --ratio 260 280 --ratio 260 230"), check] {
+        let (code, csv, errors) = run("purity", args);
+        assert_eq!((code, errors.as_str()), (0, ""));
+        assert!(readme.contains(&format!("samples/purity {args}\n```\n```\n{csv}```")), "{csv}");
+    }
+}
+
+#[test]
 fn scans_that_agree_are_printed_as_one_segment() {
     let csv = "segment,wavelength_nm,pathlength_um,absorbance_10mm
 1,230.000,1000,13.200000
