@@ -49,8 +49,10 @@ pub fn common_wavelengths(scans: Scans) -> List<Wavelength> {
   claim every wavelength: Wavelength { result.has(wavelength) == is_common(scans, wavelength) }
   claim every i in 1..result.size { result[i - 1] < result[i] }
 
-  first = scans[scans.keys()[0]]
-  first.keys().filter(wavelength => scans.all((_, scan) => scan.has(wavelength))).sorted()
+  first = scans.keys()[0]
+  scans[first].keys()
+    .filter(wavelength => scans.all((other, scan) => other == first or scan.has(wavelength)))
+    .sorted()
 }
 
 // This stops at the first that it finds, so it costs little beside `common_wavelengths`.
@@ -59,8 +61,18 @@ pub fn has_common_wavelength(scans: Scans) -> Bool {
 
   claim result == any wavelength: Wavelength { is_common(scans, wavelength) }
 
-  first = scans[scans.keys()[0]]
-  first.any((wavelength, _) => scans.all((_, scan) => scan.has(wavelength)))
+  // A scan lacks wavelengths in long runs, so the one that lacked the last is asked first.
+  pathlengths = scans.keys()
+  first = scans[pathlengths[0]]
+  var lacking = pathlengths[0]
+  for wavelength, _ in first {
+    invariant every done, _ in first { _rest.has(done) or not is_common(scans, done) }
+
+    if not scans[lacking].has(wavelength) { continue }
+    lacking = pathlengths.first_where(other => not scans[other].has(wavelength)) else return true
+  }
+
+  false
 }
 
 // Returns the scans' pathlengths, in descending order.
