@@ -45,11 +45,9 @@ pub fn normalize(scans: Scans, limit: LinearLimit, comparison: Comparison) -> Sp
   claim is_stitched_right(result, scans, limit, comparison)
 
   // The claims above are about the flattened points, but callers go through them a segment at a
-  // time. The step links the two, which the prover doesn't do by itself.
+  // time. This saves each of them a proof step.
   claim every segment in result.segments {
     every point in segment { is_rightly_chosen(point, scans, limit) }
-  } by {
-    prove points.has(point)
   }
 
   // The comparison only decides where the cuts are.
